@@ -1,0 +1,187 @@
+// A band on its field, and what happens when one of its musicians is told to take a step.
+import ./chain { Chain, leads_to }
+import ./field { Field, Obstacle }
+import ./grid { Direction, Square }
+
+pub type Band {
+  pub readonly field: Field,
+  pub readonly squares: List<Square>,
+  pub readonly chain: Chain,
+}
+  claim @squares.size == @chain.guides.size
+  // No two musicians share a square, and nobody stands on a fence or a mascot.
+  claim are_distinct(@squares)
+  claim every square in @squares { @field.is_open(square) }
+
+pub type Blocker = obstacle(Obstacle) | bandmate(Size)
+
+// A musician who had to stop, and what was in her way.
+pub data Halt { musician: Size, blocker: Blocker }
+
+spec fn are_distinct(squares: [Square]) -> Bool {
+  every later in 0..squares.size {
+    every earlier in 0..later { squares[earlier] != squares[later] }
+  }
+}
+
+// Returns none unless each musician has an open square to herself.
+pub fn Band.of(take field: Field, take squares: List<Square>, take chain: Chain) -> Band? {
+  if squares.size != chain.guides.size { return none }
+  for musician, square in squares {
+    invariant are_distinct(squares[..musician])
+
+    if not field.is_open(square) or squares[..musician].has(square) { return none }
+  }
+
+  Band { field, squares, chain }
+}
+
+pub fn Band.size(self) -> Size { @squares.size }
+
+// Tells `commanded` to take one step, and returns those who were blocked, in uniform order.
+pub fn Band.step(edit self, commanded: Size, direction: Direction) -> List<Halt> {
+  require commanded < @size()
+  spec before = old self
+  claim @size() == before.size() and @field == before.field
+  claim every halt in result { halt.musician < @size() }
+
+  // Only her branch moves, and by one square.
+  claim every musician, square in before.squares {
+    @squares[musician] == square
+      or (square.next(direction) == @squares[musician]
+        and leads_to(before.chain, musician, commanded))
+  }
+
+  // Unless they're blocked, she moves, and the others keep their guides and their offsets.
+  claim every musician in 0..@size() {
+    has_halted(result, musician)
+      or (@chain.guides[musician] == before.chain.guides[musician]
+        and if musician == commanded {
+          @squares[musician] != before.squares[musician]
+        } else {
+          offset_from_guide(self, musician) == offset_from_guide(before, musician)
+        })
+  }
+
+  // Whoever is blocked stays where she is, and really has something in front of her.
+  claim every halt in result {
+    @squares[halt.musician] == before.squares[halt.musician]
+      and faces(self, halt.musician, direction, halt.blocker)
+  }
+
+  is_stepping = @find_steppers(commanded, direction)
+  halts = @find_halts(commanded, direction, is_stepping)
+  @squares = List.filled_by(@size(), musician => {
+    square = @squares[musician]
+    if is_stepping[musician] {
+      square.next(direction) else panic("a stepper has room")
+    } else {
+      square
+    }
+  })
+
+  halts
+}
+
+pub spec fn has_halted(halts: [Halt], musician: Size) -> Bool {
+  any halt in halts { halt.musician == musician }
+}
+
+spec fn offset_from_guide(band: Band, musician: Size) -> (Int, Int)? {
+  guide = try band.chain.guides[musician]
+  band.squares[musician].offset_from(band.squares[guide])
+}
+
+spec fn faces(band: Band, musician: Size, direction: Direction, blocker: Blocker) -> Bool {
+  square = band.squares[musician]
+  match blocker {
+    :obstacle(obstacle) => band.field.obstacle_ahead(square, direction) == obstacle
+    :bandmate(other) => other < band.size() and square.next(direction) == band.squares[other]
+  }
+}
+
+// The whole branch steps at once, so a musician may take a square that another is just leaving.
+// This starts with all of them, and drops those who can't go until the rest all can.
+fn Band.find_steppers(self, commanded: Size, direction: Direction) -> List<Bool> {
+  require commanded < @size()
+  claim result.size == @size()
+  claim every musician in 0..@size() {
+    result[musician] == @can_step(musician, commanded, direction, result)
+  }
+
+  claim every musician in 0..@size() {
+    if result[musician] { leads_to(@chain, musician, commanded) }
+  }
+
+  var is_stepping = List.filled_by(@size(), musician => @chain.is_in_branch(musician, commanded))
+  loop {
+    invariant is_stepping.size == @size()
+    invariant every musician in 0..@size() {
+      if is_stepping[musician] {
+        leads_to(@chain, musician, commanded)
+      } else {
+        not @can_step(musician, commanded, direction, is_stepping)
+      }
+    }
+
+    stuck = @first_stuck(commanded, direction, is_stepping) else return is_stepping
+    is_stepping[stuck] = false
+  }
+}
+
+fn Band.first_stuck(self, commanded: Size, direction: Direction, is_stepping: [Bool]) -> Size? {
+  for musician in 0..@size() {
+    if is_stepping[musician] and not @can_step(musician, commanded, direction, is_stepping) {
+      return musician
+    }
+  }
+
+  none
+}
+
+fn Band.find_halts(self, commanded: Size, direction: Direction, is_stepping: [Bool]) -> List<Halt> {
+  claim every halt in result {
+    halt.musician < @size()
+      and @is_called(halt.musician, commanded, is_stepping)
+      and @blocker(halt.musician, direction, is_stepping) == halt.blocker
+  }
+
+  claim every musician in 0..@size() {
+    if @is_called(musician, commanded, is_stepping) {
+      @blocker(musician, direction, is_stepping) is none or has_halted(result, musician)
+    }
+  }
+
+  var halts = List<Halt>()
+  for musician in 0..@size() {
+    if not @is_called(musician, commanded, is_stepping) { continue }
+    if @blocker(musician, direction, is_stepping) is some(blocker) {
+      halts.push(Halt { musician, blocker })
+    }
+  }
+
+  halts
+}
+
+fn Band.can_step(
+  self,
+  musician: Size,
+  commanded: Size,
+  direction: Direction,
+  is_stepping: [Bool],
+) -> Bool {
+  @is_called(musician, commanded, is_stepping)
+    and @blocker(musician, direction, is_stepping) is none
+}
+
+// A musician tries to step when she's told to, or when her guide steps.
+fn Band.is_called(self, musician: Size, commanded: Size, is_stepping: [Bool]) -> Bool {
+  musician == commanded or (@chain.guides[musician] is some(guide) and is_stepping[guide])
+}
+
+fn Band.blocker(self, musician: Size, direction: Direction, is_stepping: [Bool]) -> Blocker? {
+  square = @squares[musician]
+  if @field.obstacle_ahead(square, direction) is some(obstacle) { return :obstacle(obstacle) }
+  other = try @squares.find(try square.next(direction))
+  if is_stepping[other] { none } else { :bandmate(other) }
+}

@@ -1,0 +1,13 @@
+test "a sketch gives each musician's square and guide" {
+  band = read_band("2 . #\nM 1 3", "3>2") else panic("it's a fair sketch")
+  expect band.squares.map(square => (square.column, square.row)) == [(1, 1), (0, 0), (2, 1)]
+  expect band.chain.guides == [none, some(0), some(1)]
+  expect band.field.fences == [Square { column: 2, row: 0 }]
+  expect band.field.mascots == [Square { column: 0, row: 1 }]
+}
+
+test "a sketch that breaks the rules is refused" {
+  expect read_band(". .") is none
+  expect read_band("1 2 2") is none
+  expect read_band("1 2 3", each("2>3 3>2", "2>2", "1>2", "2>4", "2")) is none
+}
