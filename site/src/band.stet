@@ -38,11 +38,24 @@ pub fn Band.of(take field: Field, take squares: List<Square>, take chain: Chain)
 
 pub fn Band.size(self) -> Size { @squares.size }
 
+pub fn Band.assign_guide(edit self, musician: Size, guide: Size) {
+  require musician < @chain.guides.size and guide < @chain.guides.size
+  proved require not leads_to(@chain, guide, musician)
+  claim @squares == old @squares and @field == old @field
+  claim @chain.guides[musician] == some(guide)
+  claim every other, before in old @chain.guides {
+    other == musician or @chain.guides[other] == before
+  }
+
+  @chain.assign(musician, guide)
+}
+
 // Tells `commanded` to take one step, and returns those who were blocked, in uniform order.
 pub fn Band.step(edit self, commanded: Size, direction: Direction) -> List<Halt> {
   require commanded < @size()
   spec before = old self
   claim @size() == before.size() and @field == before.field
+  claim @chain.guides == before.chain.guides
   claim every halt in result { halt.musician < @size() }
 
   // Only her branch moves, and by one square.
@@ -52,15 +65,14 @@ pub fn Band.step(edit self, commanded: Size, direction: Direction) -> List<Halt>
         and leads_to(before.chain, musician, commanded))
   }
 
-  // Unless they're blocked, she moves, and the others keep their guides and their offsets.
+  // Unless they're blocked, she moves, and the others keep their offsets.
   claim every musician in 0..@size() {
     has_halted(result, musician)
-      or (@chain.guides[musician] == before.chain.guides[musician]
-        and if musician == commanded {
-          @squares[musician] != before.squares[musician]
-        } else {
-          offset_from_guide(self, musician) == offset_from_guide(before, musician)
-        })
+      or if musician == commanded {
+        @squares[musician] != before.squares[musician]
+      } else {
+        offset_from_guide(self, musician) == offset_from_guide(before, musician)
+      }
   }
 
   // Whoever is blocked stays where she is, and really has something in front of her.
@@ -87,7 +99,7 @@ pub spec fn has_halted(halts: [Halt], musician: Size) -> Bool {
   any halt in halts { halt.musician == musician }
 }
 
-spec fn offset_from_guide(band: Band, musician: Size) -> (Int, Int)? {
+pub spec fn offset_from_guide(band: Band, musician: Size) -> (Int, Int)? {
   guide = try band.chain.guides[musician]
   band.squares[musician].offset_from(band.squares[guide])
 }

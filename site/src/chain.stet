@@ -51,7 +51,7 @@ pub fn Chain.is_in_branch(self, musician: Size, head: Size) -> Bool {
 // Gives a musician a guide from outside her own branch. Her followers stay with her.
 pub fn Chain.assign(edit self, musician: Size, guide: Size) {
   require musician < @guides.size and guide < @guides.size
-  require not @is_in_branch(guide, musician)
+  proved require not leads_to(self, guide, musician)
   claim @guides.size == old @guides.size and @guides[musician] == some(guide)
   claim every other, before in old @guides { other == musician or @guides[other] == before }
 
