@@ -1,0 +1,81 @@
+// A command, and how the band carries it out a beat at a time.
+import ./adoption { adopt_nearest }
+import ./band { Band, Halt, has_halted, offset_from_guide }
+import ./grid { Direction, column_count }
+
+// No line on the field is longer than a row.
+pub type Steps = Int where 1 <= it <= column_count
+
+pub data Command { musician: Size, direction: Direction, steps: Steps }
+
+// The band as it stands after one step, and who was blocked in that step.
+pub data Beat { band: Band, halts: List<Halt> }
+
+// The band steps, and then those who were blocked choose their guides. They choose one at a time,
+// in uniform order, so that two of them can't choose each other.
+pub fn take_beat(edit band: Band, commanded: Size, direction: Direction) -> List<Halt> {
+  require commanded < band.size()
+  claim band.size() == old band.size()
+
+  // Nobody breaks formation without being told to, or being blocked.
+  claim every musician in 0..band.size() {
+    has_halted(result, musician)
+      or (band.chain.guides[musician] == (old band).chain.guides[musician]
+        and (musician == commanded
+          or offset_from_guide(band, musician) == offset_from_guide(old band, musician)))
+  }
+
+  halts = band.step(commanded, direction)
+  spec stepped = band
+  for halt in halts {
+    invariant band.squares == stepped.squares
+    invariant every musician in 0..band.size() {
+      has_halted(halts, musician) or band.chain.guides[musician] == stepped.chain.guides[musician]
+    }
+
+    adopt_nearest(edit band, halt.musician)
+  }
+
+  halts
+}
+
+pub fn was_blocked(halts: [Halt], musician: Size) -> Bool {
+  halts.any(halt => halt.musician == musician)
+}
+
+// The march ends early if the musician who was given the command is blocked.
+pub fn march(start: Band, command: Command) -> List<Beat> {
+  require command.musician < start.size()
+  claim 1 <= result.size <= command.steps
+  claim every beat in result { beat.band.size() == start.size() }
+
+  var band = start, beats = List<Beat>()
+  for _ in 0..command.steps {
+    halts = take_beat(edit band, command.musician, command.direction)
+    beats.push(Beat { band, halts })
+    if was_blocked(halts, command.musician) { break }
+  }
+
+  beats
+}
+
+// The commands that this musician could usefully be given, each with the band that it leads to. One
+// that ends by running her into something only counts if that gives her a different guide.
+pub fn options(start: Band, musician: Size) -> List<(Command, Band)> {
+  require musician < start.size()
+
+  var found = List<(Command, Band)>()
+  for direction in Direction.all {
+    var band = copy start
+    for steps in 1..=column_count {
+      is_blocked = was_blocked(take_beat(edit band, musician, direction), musician)
+      if not is_blocked or band.chain.guides[musician] != start.chain.guides[musician] {
+        found.push((Command { musician, direction, steps }, band))
+      }
+
+      if is_blocked { break }
+    }
+  }
+
+  found
+}
