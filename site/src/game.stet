@@ -1,0 +1,58 @@
+// One attempt at a puzzle: a band, a falling ball, and the commands that have been given so far.
+import ./band { Band }
+import ./grid { Square }
+import ./march { Beat, Command }
+
+pub type Outcome = in_play | caught | dropped
+
+pub type Game {
+  pub readonly band: Band,
+  pub readonly tuba: Size,
+  // The ball will come down here, once `allowance` commands have been given.
+  pub readonly mark: Square,
+  pub readonly allowance: Size,
+  pub readonly commands: List<Command>,
+}
+  claim @tuba < @band.size()
+  claim @commands.size <= @allowance
+  // The tuba player refuses to break formation.
+  claim every command in @commands { command.musician != @tuba }
+
+pub fn Game.new(take band: Band, tuba: Size, mark: Square, allowance: Size) -> Game {
+  require tuba < band.size()
+
+  Game { band, tuba, mark, allowance, commands: [] }
+}
+
+pub fn Game.commands_left(self) -> Size { @allowance - @commands.size }
+
+pub fn Game.outcome(self) -> Outcome {
+  claim (result == :caught) == (@band.squares[@tuba] == @mark)
+  claim (result == :in_play) == (@band.squares[@tuba] != @mark and @commands.size < @allowance)
+
+  if @band.squares[@tuba] == @mark { return :caught }
+  if @commands_left() == 0 { :dropped } else { :in_play }
+}
+
+pub fn Game.can_command(self, musician: Size) -> Bool {
+  @outcome() == :in_play and musician < @band.size() and musician != @tuba
+}
+
+// Carries out a command, and returns its beats. Returns none if it's refused.
+pub fn Game.give(edit self, command: Command) -> List<Beat>? {
+  claim (result is none)
+    == (old @outcome() != :in_play
+      or command.musician == @tuba
+      or command.musician >= old @band.size())
+  claim @tuba == old @tuba and @mark == old @mark and @allowance == old @allowance
+  claim match result {
+    some(beats) => @commands == old @commands + [command] and beats.last()?.band == @band
+    none => identical(self, old self)
+  }
+
+  if not @can_command(command.musician) { return none }
+  beats = march.march(@band, command)
+  @band = beats[beats.size - 1].band
+  @commands.push(command)
+  beats
+}
