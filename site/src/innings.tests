@@ -1,0 +1,19 @@
+import ./solver
+
+test "each puzzle's answer makes the catch, with its last command" {
+  puzzle = puzzles[each(0..puzzles.size)]
+  var game = puzzle.start()
+  for command in puzzle.solution() { expect game.give(command) is not none }
+  expect game.outcome() == :caught and game.commands_left() == 1
+}
+
+test "no puzzle can be solved in less than its par" {
+  set_time_limit(120s)
+  puzzle = puzzles[each(0..puzzles.size)]
+  expect solver.shortest(puzzle.start(), puzzle.par() - 1) is none
+}
+
+test "each picture is a whole field" {
+  puzzle = puzzles[each(0..puzzles.size)]
+  expect puzzle.picture.lines().map(line => line.words().list().size) == List.filled(7, 9)
+}

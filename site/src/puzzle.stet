@@ -1,0 +1,31 @@
+// A puzzle as it's written down, and the game that starts from it.
+import ./game { Game }
+import ./grid { Direction }
+import ./march { Command, Steps }
+import ./sketch
+
+// The ball stays up for this many more commands than the shortest answer needs.
+const spare_commands = 1
+
+pub data Puzzle {
+  title: Text,
+  tip: Text,
+  picture: Text,
+  guides: Text,
+  tuba_number: Size,
+  // One of the shortest answers. Each command begins with a uniform number.
+  answer: List<(Size, Direction, Steps)>,
+}
+
+// The fewest commands that can make the catch.
+pub fn Puzzle.par(self) -> Size { @answer.size }
+
+pub fn Puzzle.start(self) -> Game {
+  band = sketch.read_band(@picture, @guides) else panic("a puzzle's band breaks a rule")
+  [mark] = sketch.find_all(@picture, "*") else panic("a puzzle needs one mark")
+  Game(band, @tuba_number - 1, mark, @par() + spare_commands)
+}
+
+pub fn Puzzle.solution(self) -> List<Command> {
+  @answer.map(((number, direction, steps)) => Command { musician: number - 1, direction, steps })
+}
