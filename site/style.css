@@ -12,9 +12,16 @@
   --chalk: #fffaf0;
   --brass: #ffc93c;
   --scarlet: #d8333f;
-  --alarm: #ff8a4c;
+  --alarm: #ff9d5c;
+  --spotlight: #a5f0ff;
 }
 
-body {
+body, main.dark {
   background: var(--night);
 }
+
+/* The band and the crowd share these. */
+.skin-0 { fill: #f3c9a5 }
+.skin-1 { fill: #9c6642 }
+.skin-2 { fill: #e0aa7c }
+.skin-3 { fill: #c08252 }

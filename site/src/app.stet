@@ -4,6 +4,6 @@ import ./stage { Stage }
 view Page() {
   <main class="dark">
     <h1>"Catch It in the Tuba"</h1>
-    <Stage field={innings.puzzles[11].start().band.field}/>
+    <Stage game={innings.puzzles[8].start()}/>
   </main>
 }

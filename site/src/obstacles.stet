@@ -30,25 +30,20 @@ fn joins(field: Field, square: Square, direction: Direction) -> Bool {
   square.next(direction) is some(neighbor) and field.fences.has(neighbor)
 }
 
-// A fence that runs up and down the field is seen from its end.
 view Fence(field: Field, square: Square) {
   at = middle_of(square)
-  runs_across = joins(field, square, :left) or joins(field, square, :right)
 
   <g class="fence" transform="translate({at.x} {at.y})">
-    if joins(field, square, :up) or not runs_across {
-      <rect class="rail" x="-4" y="-50" width="8" height="50"/>
-      <Picket x={0} y={-26}/>
-    }
-    if runs_across {
+    if joins(field, square, :left) or joins(field, square, :right) {
       <path class="rail" d="M-50-10h100v8h-100zM-50 12h100v8h-100z"/>
       for picket in 0..5 { <Picket x={picket * 20 - 40} y={4}/> }
     } else {
-      <Picket x={0} y={4}/>
-    }
-    if joins(field, square, :down) or not runs_across {
-      <rect class="rail" x="-4" y="28" width="8" height="22"/>
-      <Picket x={0} y={24}/>
+      // One that runs up the field zigzags, since it would be too thin if seen from its end.
+      lean = if square.row % 2 == 0 { 12 } else { -12 }
+      first = if joins(field, square, :up) { 0 } else { 2 }
+      for picket in first..5 {
+        <Picket x={picket * lean - 2 * lean} y={picket * 20 - 62}/>
+      }
     }
   </g>
 }

@@ -12,10 +12,6 @@
 .shirt-2 { fill: #e0b04a }
 .shirt-3 { fill: #d9dcec }
 .shirt-4 { fill: #7a5bb0 }
-.skin-0 { fill: #f3c9a5 }
-.skin-1 { fill: #8d5a3b }
-.skin-2 { fill: #d9a071 }
-.skin-3 { fill: #b87a4e }
 
 .wall { fill: #15433c }
 .wall-top { stroke: var(--brass); stroke-width: 6 }

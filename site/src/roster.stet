@@ -1,0 +1,24 @@
+// What the musicians are called, and what they play.
+import ./chain { leader }
+
+pub table Instrument | title: Str {
+  mace               | "drum major"
+  tuba               | "tuba"
+  trumpet            | "trumpet"
+  snare              | "snare drum"
+  trombone           | "trombone"
+  cymbals            | "cymbals"
+  sax                | "saxophone"
+  clarinet           | "clarinet"
+}
+
+const sections: List<Instrument> = [:clarinet, :trumpet, :snare, :trombone, :cymbals, :sax]
+
+pub fn uniform_number(musician: Size) -> Int { musician + 1 }
+
+pub fn name_of(musician: Size) -> Text { "No. {uniform_number(musician)}" }
+
+pub fn instrument_of(musician: Size, tuba: Size) -> Instrument {
+  if musician == tuba { return :tuba }
+  if musician == leader { :mace } else { sections[musician % sections.size] }
+}
