@@ -7,7 +7,8 @@
   color-scheme: dark;
   --font-heading: Rockwell, "Rockwell Nova", "Roboto Slab", "DejaVu Serif", Georgia, serif;
   --night: #10152e;
-  --panel: #1a2145;
+  --panel: #222b58;
+  --soft: #c3c9e8;
   --ink: #1b2140;
   --chalk: #fffaf0;
   --brass: #ffc93c;

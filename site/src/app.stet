@@ -1,9 +1,18 @@
-import ./innings
+// Catch It in the Tuba. This file lays out the page.
+import ./caption { Caption }
+import ./dugout { Briefing, Commands }
 import ./stage { Stage }
 
 view Page() {
   <main class="dark">
-    <h1>"Catch It in the Tuba"</h1>
-    <Stage game={innings.puzzles[8].start()}/>
+    <div class="before">
+      <header><h1>"Catch It in " <span>"the Tuba"</span></h1></header>
+      <Briefing/>
+    </div>
+    <div class="ballpark">
+      <Stage/>
+      <Caption/>
+    </div>
+    <div class="after"><Commands/></div>
   </main>
 }

@@ -1,15 +1,62 @@
 import test_tabs { css, open_tab }
+import ./screen { drawn_links, drawn_places, order, place_of, select }
 
 with test_tabs
 
-test "the field is drawn with its fences and its mascots" {
+const opening_places: List<(Int, Int)> = [(5, 3), (3, 2), (3, 4), (1, 1), (1, 5)]
+
+test "the first screen shows the band, its guides and the mark" {
   tab = open_tab("/")
-  expect tab.count(css(".fence")) == 7 and tab.count(css(".mascot")) == 2
+  expect drawn_places(tab) == opening_places
+  expect drawn_links(tab) == "2>1 3>1 4>2 5>3"
+  expect place_of(tab, "#mark") == (4, 5) and place_of(tab, ".plays-tuba") == (1, 5)
+  expect tab.is_visible("Inning 1 · Par 1") and tab.is_visible("2 commands left")
+  expect tab.is_disabled("Undo") and tab.is_disabled("Restart")
 }
 
-test "each musician is drawn on her square, with an arrow unless she's the leader" {
+test "a command moves one branch, and uses up a command" {
   tab = open_tab("/")
-  expect tab.attribute(css("#figure-1"), "transform") == "translate(350 350)"
-  expect tab.attribute(css("#figure-4.plays-tuba"), "transform") == "translate(550 450)"
-  expect tab.count(css(".figure")) == 8 and tab.count(css(".arrow")) == 7
+  order(tab, 2, "right 2")
+  expect drawn_places(tab) == [(5, 3), (5, 2), (3, 4), (3, 1), (1, 5)]
+  expect tab.texts(css(".given")) == ["No. 2, right 2"]
+  expect tab.is_visible("1 command left") and tab.count(css(".stop")) == 1
+}
+
+test "bringing the tuba to the mark catches the ball, and ends the game" {
+  tab = open_tab("/")
+  order(tab, 3, "right 3")
+  expect tab.count(css(".ball-caught")) == 1
+  select(tab, 3)
+  expect tab.count(css(".target")) == 0
+}
+
+test "the ball drops when the commands run out, and Undo takes them back one at a time" {
+  tab = open_tab("/")
+  order(tab, 3, "right 1")
+  order(tab, 3, "right 1")
+  expect tab.count(css(".ball-dropped")) == 1 and tab.is_visible("0 commands left")
+  tab.click("Undo")
+  expect drawn_places(tab)[4] == (2, 5) and tab.count(css(".ball-in_play")) == 1
+  tab.click("Undo")
+  expect drawn_places(tab) == opening_places and tab.is_disabled("Undo")
+}
+
+test "Restart puts back the guides as well as the squares" {
+  tab = open_tab("/")
+  order(tab, 4, "down 4")
+  expect drawn_links(tab) == "2>1 3>1 4>5 5>3"
+  tab.click("Restart")
+  expect drawn_places(tab) == opening_places and drawn_links(tab) == "2>1 3>1 4>2 5>3"
+  expect tab.is_disabled("Undo")
+}
+
+test "the tuba is offered no squares, and a click on the grass lets go of a musician" {
+  tab = open_tab("/")
+  select(tab, 5)
+  expect tab.count(css(".target")) == 0
+  select(tab, 1)
+  expect tab.count(css(".target")) == 14
+  tab.point_at(css(".ground"), 5.0, 5.0)
+  tab.click(css(".ground"))
+  expect tab.count(css(".target")) == 0
 }

@@ -1,15 +1,25 @@
 // The picture of the stadium, with its layers in order.
+import ./ball { Ball, Flight, Mark }
+import ./controls { Controls }
 import ./formation { Formation }
-import ./game { Game }
 import ./obstacles { Obstacles }
 import ./point { picture_height, picture_left, picture_top, picture_width }
 import ./pose
 import ./scenery { Scenery }
+import ./session
 
-pub view Stage(game: Game) {
-  <svg viewBox="{picture_left} {picture_top} {picture_width} {picture_height}">
-    <Scenery is_cheering={false}/>
-    <Obstacles field={game.band.field}/>
-    <Formation poses={pose.standing(game.band)} tuba={game.tuba}/>
-  </svg>
+pub view Stage() {
+  game = session.game
+
+  <div id="field" role="group" aria-label="The field" tabindex="0">
+    <svg viewBox="{picture_left} {picture_top} {picture_width} {picture_height}">
+      <Scenery is_cheering={game.outcome() == :caught}/>
+      <Mark game={game}/>
+      <Obstacles field={game.band.field}/>
+      <Flight game={game}/>
+      <Formation poses={pose.standing(game.band)} tuba={game.tuba}/>
+      <Ball game={game} outcome={game.outcome()}/>
+      <Controls/>
+    </svg>
+  </div>
 }

@@ -1,0 +1,32 @@
+main {
+  --caption-height: 5.5rem;
+  display: grid;
+  grid-template-columns: minmax(0, 44rem);
+  justify-content: center;
+  align-content: start;
+  gap: 1rem;
+  min-height: 100dvh;
+  padding: 0.75rem 0.5rem 2rem;
+}
+
+.before, .after { display: grid; align-content: start; gap: 1rem; padding-inline: 0.4rem }
+.ballpark { align-self: start; border-radius: 14px; box-shadow: 0 12px 48px #0008 }
+
+header { display: flex; align-items: center; gap: 0.15rem }
+h1 { flex: 1; margin: 0; color: var(--chalk); font-size: 1.4rem; line-height: 1.1 }
+h1 span { color: var(--brass); white-space: nowrap }
+
+/* In a wide window the field is as large as the height allows, and the rest goes beside it. */
+@media (min-width: 50rem) and (orientation: landscape) {
+  main {
+    --caption-height: 4.75rem;
+    --field-size: clamp(22rem, 100dvh - var(--caption-height) - 2rem, 62rem);
+    grid-template-columns: minmax(0, var(--field-size)) 23.5rem;
+    grid-template-rows: auto 1fr;
+    align-content: stretch;
+    gap: 1rem 1.75rem;
+    padding: 1rem;
+  }
+
+  .ballpark { grid-area: 1 / 1 / 3 / 2; position: sticky; top: 1rem }
+}

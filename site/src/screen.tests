@@ -1,0 +1,42 @@
+// Ways for page tests to play the game, and to read back what's drawn.
+import test_tabs { BrowserTab, css }
+
+// Selects a musician, and sends her to a square, as in `order(tab, 3, "right 2")`.
+pub fn order(tab: BrowserTab, number: Int, march: Str) {
+  select(tab, number)
+  tab.click("No. {number}, {march}")
+}
+
+pub fn select(tab: BrowserTab, number: Int) { tab.click(handle(number)) }
+
+pub fn handle(number: Int) -> Text { css(".handle[aria-label^='No. {number},']") }
+
+pub fn status(tab: BrowserTab) -> Text { tab.texts(css(".caption [role=status]")).join("") }
+
+// The square, as (column, row), on which each musician is drawn.
+pub fn drawn_places(tab: BrowserTab) -> List<(Int, Int)> {
+  List.filled_by(tab.count(css(".figure")), i => place_of(tab, "#figure-{i + 1}"))
+}
+
+pub fn place_of(tab: BrowserTab, selector: Str) -> (Int, Int) {
+  transform = tab.attribute(css(selector), "transform") else panic("it has no place")
+  last_square(transform.replace("translate(", "").replace(")", ""))
+}
+
+// Whom each arrow points at, written as in a sketch.
+pub fn drawn_links(tab: BrowserTab) -> Text {
+  places = drawn_places(tab)
+  var links = List<Text>()
+  for number in 2..=places.size {
+    path = tab.attribute(css("#link-{number} .shaft"), "d") else panic("she has no arrow")
+    guide = places.find(last_square(path)) else panic("her arrow points at nobody")
+    links.push("{number}>{guide + 1}")
+  }
+
+  links.join(" ")
+}
+
+fn last_square(coordinates: Str) -> (Int, Int) {
+  numbers = coordinates.words().list().filter_map(word => word.to_int())
+  (numbers[numbers.size - 2] / 100, numbers[numbers.size - 1] / 100)
+}
