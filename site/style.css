@@ -13,7 +13,7 @@
   --chalk: #fffaf0;
   --brass: #ffc93c;
   --scarlet: #d8333f;
-  --alarm: #ff9d5c;
+  --alarm: #ff6fb5;
   --spotlight: #a5f0ff;
 }
 

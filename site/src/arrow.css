@@ -1,7 +1,6 @@
 .arrow { color: var(--chalk); --width: 4 }
 .tone-plain { opacity: 0.75 }
 .tone-tuba { color: var(--brass); --width: 7 }
-.tone-lit { color: var(--spotlight); --width: 6 }
 .tone-planned { color: var(--alarm); --width: 7 }
 .tone-planned .shaft { stroke-dasharray: 4 12 }
 

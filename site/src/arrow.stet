@@ -1,7 +1,7 @@
 // The arrow from a musician to her guide.
 import ./point { Point }
 
-pub type Tone = plain | tuba | lit | planned
+pub type Tone = plain | tuba | planned
 
 // It bows to one side, so that it shows between neighbors and doesn't run under those in line.
 const bow = 30.0

@@ -48,6 +48,16 @@ pub fn Chain.is_in_branch(self, musician: Size, head: Size) -> Bool {
   musician == head or (@guides[musician] is some(guide) and @is_in_branch(guide, head))
 }
 
+// How many follow `head`, directly or through others.
+pub fn Chain.follower_count(self, head: Size) -> Size {
+  var count: Size = 0
+  for musician in 0..@guides.size {
+    if musician != head and @is_in_branch(musician, head) { count += 1 }
+  }
+
+  count
+}
+
 // Gives a musician a guide from outside her own branch. Her followers stay with her.
 pub fn Chain.assign(edit self, musician: Size, guide: Size) {
   require musician < @guides.size and guide < @guides.size

@@ -1,5 +1,6 @@
 // The layer of the picture that takes presses: the musicians, and the squares they can march to.
 import ./commentary { describe_command }
+import ./forecast { Forecast }
 import ./march { Command }
 import ./point { Point, field_height, field_width, middle_of, square_size }
 import ./roster { instrument_of, name_of }
@@ -8,7 +9,7 @@ import ./session
 pub view Controls() {
   <rect class="ground" width={field_width} height={field_height} on.click={session.deselect()}/>
   for musician in 0..session.game.band.size() { <Handle musician={musician}/> }
-  for command in session.choices key describe_command(command) { <Target command={command}/> }
+  for choice in session.choices key describe_command(choice.command) { <Target choice={choice}/> }
 }
 
 view Handle(musician: Size) {
@@ -29,27 +30,40 @@ view Handle(musician: Size) {
   />
 }
 
-view Target(command: Command) {
-  band = session.game.band
-  square = band.squares.get(command.musician) else return
-  at = destination(middle_of(square), command)
+// A mouse previews a command by hovering. A finger can't, so its first tap only previews.
+view Target(choice: Forecast) {
+  (band, command) = (choice.before, choice.command)
+  at = destination(middle_of(band.squares[command.musician]), command)
 
   // On a bandmate's square it keeps to her feet, so that she can still be selected.
   is_shared = band.squares.any(other => middle_of(other) == at)
 
   <g
     class="target"
+    class.faint={session.previewed is not none and session.previewed != command}
     role="button"
     aria-label={describe_command(command)}
     transform="translate({at.x} {if is_shared { at.y + 36.0 } else { at.y }})"
-    on.click={session.give(command)}
+    on.pointerenter={if not event.touch { session.glance_at(choice.command) }}
+    on.pointerleave={if session.glance == choice.command { session.glance_at(none) }}
+    on.click={
+      if session.previewed == choice.command {
+        session.confirm()
+      } else {
+        session.aim_at(choice.command)
+      }
+    }
   >
     if is_shared {
       <rect x="-50" y="-24" width="100" height="44"/>
     } else {
       <rect x="-50" y="-50" width="100" height="100"/>
     }
-    <circle r="13"/>
+    if choice.blocks(command.musician) {
+      <path class="bump" d="M0-17l17 17-17 17-17-17z"/>
+    } else if session.previewed != command {
+      <circle r="11"/>
+    }
   </g>
 }
 

@@ -1,5 +1,6 @@
 // The game that's being played, and the command that the player is thinking about.
 import extra/undo
+import ./forecast { Forecast }
 import ./game { Game }
 import ./innings
 import ./march { Command }
@@ -10,27 +11,57 @@ var history = undo.History<Game>.new()
 
 pub var selected: Size? = none
 
+// An aim stays until it's changed. A glance lasts while the pointer is on it, and shows in its
+// place.
+pub var aim: Command? = none
+pub var glance: Command? = none
+
+// What the latest command did, until the player turns to something else.
+pub var report: Forecast? = none
+
 pub live puzzle = innings.puzzles[@inning]
 pub live can_undo = @history.can_undo()
 
 // The commands that the selected musician can be given.
-pub live choices: List<Command> = match @selected {
+pub live choices: List<Forecast> = match @selected {
   some(musician) if @game.can_command(musician) =>
-    march.options(@game.band, musician).map(((command, _)) => command)
+    march.options(@game.band, musician).map(((command, _)) => Forecast(@game.band, command))
   else => []
 }
 
+pub live previewed: Command? = if @glance is none { @aim } else { @glance }
+pub live preview: Forecast? = @choices.first_where(choice => choice.command == @previewed)
+
 pub fn select(musician: Size) {
-  if @game.outcome() == :in_play and musician < @game.band.size() { @selected = musician }
+  if @game.outcome() != :in_play or musician >= @game.band.size() { return }
+  deselect()
+  @selected = musician
 }
 
-pub fn deselect() { @selected = none }
+pub fn deselect() {
+  @selected = none
+  aim_at(none)
+  @report = none
+}
 
-pub fn give(command: Command) {
+pub fn aim_at(command: Command?) {
+  @aim = command
+  @glance = none
+}
+
+pub fn glance_at(command: Command?) { @glance = command }
+
+// Gives the command that's being previewed, if there is one.
+pub fn confirm() {
+  if @preview is some(forecast) { give(forecast) }
+}
+
+fn give(take forecast: Forecast) {
   before = copy @game
-  if @game.give(command) is none { return }
+  if @game.give(forecast.command) is none { return }
   @history.record(before)
   deselect()
+  @report = forecast
 }
 
 pub fn undo_command() {

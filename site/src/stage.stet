@@ -3,6 +3,7 @@ import ./ball { Ball, Flight, Mark }
 import ./controls { Controls }
 import ./formation { Formation }
 import ./obstacles { Obstacles }
+import ./plan { Branch, Ghosts, Trails }
 import ./point { picture_height, picture_left, picture_top, picture_width }
 import ./pose
 import ./scenery { Scenery }
@@ -15,9 +16,12 @@ pub view Stage() {
     <svg viewBox="{picture_left} {picture_top} {picture_width} {picture_height}">
       <Scenery is_cheering={game.outcome() == :caught}/>
       <Mark game={game}/>
+      if session.selected is some(head) { <Branch band={game.band} head={head}/> }
+      if session.preview is some(forecast) { <Trails forecast={forecast}/> }
       <Obstacles field={game.band.field}/>
       <Flight game={game}/>
       <Formation poses={pose.standing(game.band)} tuba={game.tuba}/>
+      if session.preview is some(forecast) { <Ghosts forecast={forecast} tuba={game.tuba}/> }
       <Ball game={game} outcome={game.outcome()}/>
       <Controls/>
     </svg>

@@ -1,0 +1,30 @@
+import ./grid { Direction }
+import ./helpers { band_of }
+import ./march { Steps }
+
+// No. 3 is the tuba.
+fn told(picture: Str, number: Int, direction: Direction, steps: Steps) -> Text {
+  describe_march(Forecast(band_of(picture), Command { musician: number - 1, direction, steps }), 2)
+}
+
+test "a march says who was blocked, by what, and whom they follow now" {
+  expect told("1 2 3", 1, :down, 2) == "No. 1 marches down 2."
+  expect told("1 2 3\n. # M", 1, :down, 1)
+    == "No. 1 marches down 1. The tuba is blocked by a mascot and keeps No. 1. "
+      + "No. 2 is blocked by the fence and adopts No. 3."
+}
+
+test "only the steps that she really takes are counted" {
+  expect told("1 2 . 3", 2, :right, 2)
+    == "No. 2 marches right 1. No. 2 is blocked by No. 3 and adopts No. 3."
+  expect told("1 . 2 3", 2, :up, 1) == "No. 2 is blocked by the fence and adopts No. 3."
+}
+
+test "a pile-up is summed up, and someone who is blocked twice counts once" {
+  expect told("1 2 3 4 5\n. # # # #", 1, :down, 2).ends_with(". Another 2 are blocked too.")
+  expect told("1 2 3 4\n. # # #", 1, :down, 2).ends_with(". One more is blocked too.")
+  expect told("1 2\n. #\n.\n.\n.\n3", 1, :down, 1)
+    == "No. 1 marches down 1. No. 2 is blocked by the fence and keeps No. 1."
+  expect told("1 2\n. #\n.\n.\n3", 1, :down, 2)
+    == "No. 1 marches down 2. No. 2 is blocked by the fence and keeps No. 1."
+}

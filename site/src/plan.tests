@@ -1,0 +1,65 @@
+import test_tabs { css, open_blank_tab, open_tab }
+import ./screen { drawn_links, drawn_places, place_of, select, status }
+
+with test_tabs
+
+test "selecting a musician lights her branch, and says who is in it" {
+  tab = open_tab("/")
+  select(tab, 1)
+  expect tab.count(css(".lit")) == 5
+  expect status(tab) == "No. 1 has 4 followers. The tuba goes with her. Pick a dot to march to."
+  select(tab, 2)
+  expect tab.count(css(".lit")) == 2
+  expect status(tab) == "No. 2 has 1 follower. Pick a dot to march to."
+  select(tab, 5)
+  expect status(tab) == "The tuba refuses to break formation. Try moving his guide, No. 3."
+}
+
+test "a preview moves nobody, and shows just what the command then does" {
+  tab = open_tab("/")
+  select(tab, 3)
+  tab.hover("No. 3, left 3")
+  expect drawn_places(tab)[2] == (3, 4) and tab.is_visible("2 commands left")
+  expect tab.texts(css(".ghost-mark")) == ["3", "5"] and tab.texts(css(".blocked")) == ["5"]
+  expect place_of(tab, "#ghost-3") == (0, 4) and place_of(tab, "#ghost-5") == (0, 5)
+  told = "No. 3 marches left 3. The tuba is blocked by the fence and keeps No. 3."
+  expect status(tab) == told
+
+  tab.click("No. 3, left 3")
+  expect drawn_places(tab) == [(5, 3), (3, 2), (0, 4), (1, 1), (0, 5)]
+  expect status(tab) == told and tab.count(css(".ghost-mark")) == 0
+}
+
+test "a change of guide is previewed as an arrow, which goes when the pointer leaves" {
+  tab = open_tab("/")
+  select(tab, 3)
+  expect tab.count(css(".bump")) == 2
+  tab.hover("No. 3, up 2")
+  expect status(tab) == "No. 3 marches up 1. No. 3 is blocked by No. 2 and adopts No. 2."
+  expect tab.count(css(".tone-planned")) == 1 and drawn_links(tab) == "2>1 3>1 4>2 5>3"
+  tab.hover(css("h1"))
+  expect tab.count(css(".tone-planned")) == 0
+}
+
+test "a finger previews with its first tap, and marches with its second" {
+  tab = open_blank_tab()
+  tab.add_touch_screen()
+  tab.visit("/")
+  tab.tap("No. 3, snare drum")
+  tab.tap("No. 3, right 3")
+  expect status(tab) == "No. 3 marches right 3. That's a catch!"
+  tab.tap("No. 3, right 1")
+  expect tab.is_visible("2 commands left")
+  tab.tap("No. 3, right 1")
+  expect tab.is_visible("1 command left")
+}
+
+test "a finger can also march by the button under the field" {
+  tab = open_blank_tab()
+  tab.add_touch_screen()
+  tab.visit("/")
+  tab.tap("No. 3, snare drum")
+  tab.tap("No. 3, down 1")
+  tab.tap("March!")
+  expect tab.texts(css(".given")) == ["No. 3, down 1"] and not tab.is_visible("March!")
+}
