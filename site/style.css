@@ -26,3 +26,7 @@ body, main.dark {
 .skin-1 { fill: #9c6642 }
 .skin-2 { fill: #e0aa7c }
 .skin-3 { fill: #c08252 }
+
+@media (prefers-reduced-motion: reduce) {
+  svg * { animation: none !important; transition: none !important }
+}

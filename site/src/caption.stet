@@ -5,7 +5,7 @@ import ./session
 pub view Caption() {
   <div class="caption">
     <p role="status">
-      match session.game.outcome() {
+      match session.outcome {
         :caught => "Caught in the tuba!"
         :dropped => "The ball got away."
         :in_play => <PlayByPlay/>

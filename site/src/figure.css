@@ -29,3 +29,6 @@
   font: 800 29px var(--font-sans);
   text-anchor: middle;
 }
+
+.ouch path { fill: var(--alarm) }
+.ouch text { fill: var(--ink); stroke: none; font: 900 27px var(--font-sans); text-anchor: middle }

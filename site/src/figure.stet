@@ -13,7 +13,7 @@ pub view Figure(pose: Pose, instrument: Instrument) {
     transform="translate({pose.at.x} {pose.at.y})"
   >
     <ellipse class="shadow" cy="40" rx="28" ry="7"/>
-    <g>
+    <g transform="translate(0 {pose.lift * -12.0})">
       <path class="trousers" d="M-14 24h12v13h-12zM2 24h12v13h-12z"/>
       <path class="black" d="M-17 41q0-6 15-5v5zM17 41q0-6-15-5v5z"/>
       if instrument == :tuba { <Bell/> }
@@ -24,6 +24,7 @@ pub view Figure(pose: Pose, instrument: Instrument) {
       if instrument != :tuba { <Hat/> }
       <Held instrument={instrument}/>
     </g>
+    if pose.is_blocked { <Ouch/> }
   </g>
 }
 
@@ -34,6 +35,13 @@ view Head(complexion: Int, gaze: Point) {
     <circle class="pupil" cx={side + gaze.x * 2.2} cy={gaze.y * 2.2 - 16.0} r="2.4"/>
   }
   <path class="smile" d="M-4-8q4 3 8 0"/>
+}
+
+view Ouch() {
+  <g class="ouch" transform="translate(-30 -42)">
+    <path d="M0-24l6 11 13-5-3 13 10 8-13 5 1 14-13-7-11 8-1-14-14-4 10-9-3-13 12 4z"/>
+    <text y="10">"!"</text>
+  </g>
 }
 
 view Hat() {

@@ -1,5 +1,5 @@
 import test_tabs { css, open_blank_tab, open_tab }
-import ./screen { drawn_links, drawn_places, place_of, select, status }
+import ./screen { drawn_links, drawn_places, place_of, select, status, watch }
 
 with test_tabs
 
@@ -26,6 +26,7 @@ test "a preview moves nobody, and shows just what the command then does" {
   expect status(tab) == told
 
   tab.click("No. 3, left 3")
+  watch(tab)
   expect drawn_places(tab) == [(5, 3), (3, 2), (0, 4), (1, 1), (0, 5)]
   expect status(tab) == told and tab.count(css(".ghost-mark")) == 0
 }

@@ -1,11 +1,19 @@
 // Ways for page tests to play the game, and to read back what's drawn.
-import test_tabs { BrowserTab, css }
+import test_tabs { BrowserTab, becomes_true, css }
 
-// Selects a musician, and sends her to a square, as in `order(tab, 3, "right 2")`.
+// Gives a command and watches the march, as in `order(tab, 3, "right 2")`.
 pub fn order(tab: BrowserTab, number: Int, march: Str) {
+  begin_order(tab, number, march)
+  watch(tab)
+}
+
+pub fn begin_order(tab: BrowserTab, number: Int, march: Str) {
   select(tab, number)
   tab.click("No. {number}, {march}")
 }
+
+// The musicians take no clicks until the march is over.
+pub fn watch(tab: BrowserTab) { expect becomes_true(6s, () => tab.count(css(".handle")) > 0) }
 
 pub fn select(tab: BrowserTab, number: Int) { tab.click(handle(number)) }
 

@@ -1,9 +1,10 @@
 // The game that's being played, and the command that the player is thinking about.
 import extra/undo
 import ./forecast { Forecast }
-import ./game { Game }
+import ./game { Game, Outcome }
 import ./innings
 import ./march { Command }
+import ./parade
 
 pub var inning: Size = 0
 pub var game: Game = innings.puzzles[0].start()
@@ -20,6 +21,9 @@ pub var glance: Command? = none
 pub var report: Forecast? = none
 
 pub live puzzle = innings.puzzles[@inning]
+
+// The ball doesn't land until the band has been seen to finish its march.
+pub live outcome: Outcome = if parade.is_marching { :in_play } else { @game.outcome() }
 pub live can_undo = @history.can_undo()
 
 // The commands that the selected musician can be given.
@@ -34,6 +38,7 @@ pub live preview: Forecast? = @choices.first_where(choice => choice.command == @
 
 pub fn select(musician: Size) {
   if @game.outcome() != :in_play or musician >= @game.band.size() { return }
+  parade.cut_short()
   deselect()
   @selected = musician
 }
@@ -58,18 +63,21 @@ pub fn confirm() {
 
 fn give(take forecast: Forecast) {
   before = copy @game
-  if @game.give(forecast.command) is none { return }
+  beats = @game.give(forecast.command) else return
+  parade.perform(before.band, beats, forecast.command.direction)
   @history.record(before)
   deselect()
   @report = forecast
 }
 
 pub fn undo_command() {
+  parade.cut_short()
   deselect()
   @history.undo(edit @game)
 }
 
 pub fn start_over() {
+  parade.cut_short()
   deselect()
   @history.clear()
   @game = @puzzle.start()

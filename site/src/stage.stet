@@ -3,6 +3,7 @@ import ./ball { Ball, Flight, Mark }
 import ./controls { Controls }
 import ./formation { Formation }
 import ./obstacles { Obstacles }
+import ./parade
 import ./plan { Branch, Ghosts, Trails }
 import ./point { picture_height, picture_left, picture_top, picture_width }
 import ./pose
@@ -10,20 +11,25 @@ import ./scenery { Scenery }
 import ./session
 
 pub view Stage() {
+  live poses = match parade.stride {
+    some(stride) => stride.poses()
+    none => pose.standing(session.game.band)
+  }
+
   game = session.game
 
   <div id="field" role="group" aria-label="The field" tabindex="0">
     <svg viewBox="{picture_left} {picture_top} {picture_width} {picture_height}">
-      <Scenery is_cheering={game.outcome() == :caught}/>
+      <Scenery is_cheering={session.outcome == :caught}/>
       <Mark game={game}/>
       if session.selected is some(head) { <Branch band={game.band} head={head}/> }
       if session.preview is some(forecast) { <Trails forecast={forecast}/> }
       <Obstacles field={game.band.field}/>
       <Flight game={game}/>
-      <Formation poses={pose.standing(game.band)} tuba={game.tuba}/>
+      <Formation poses={@poses} tuba={game.tuba}/>
       if session.preview is some(forecast) { <Ghosts forecast={forecast} tuba={game.tuba}/> }
-      <Ball game={game} outcome={game.outcome()}/>
-      <Controls/>
+      <Ball game={game} outcome={session.outcome}/>
+      if not parade.is_marching { <Controls/> }
     </svg>
   </div>
 }
