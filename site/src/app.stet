@@ -1,12 +1,14 @@
 // Catch It in the Tuba. This file lays out the page.
 import ./caption { Caption }
 import ./dugout { Briefing, Commands }
+import ./scoreboard { Scoreboard }
 import ./stage { Stage }
 
 view Page() {
   <main class="dark">
     <div class="before">
       <header><h1>"Catch It in " <span>"the Tuba"</span></h1></header>
+      <Scoreboard/>
       <Briefing/>
     </div>
     <div class="ballpark">

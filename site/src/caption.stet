@@ -1,20 +1,49 @@
 // The strip under the field, which says what's happening and what to do next.
 import ./commentary { describe_march, describe_selection }
+import ./scores
 import ./session
 
 pub view Caption() {
   <div class="caption">
     <p role="status">
       match session.outcome {
-        :caught => "Caught in the tuba!"
-        :dropped => "The ball got away."
+        :caught => <Praise/>
+        :dropped => {
+          <strong>"The ball got away."</strong>
+          " Undo a command, or take it from the top."
+        }
         :in_play => <PlayByPlay/>
       }
     </p>
-    if session.preview is not none and session.glance is none {
+    <NextStep/>
+  </div>
+}
+
+view NextStep() {
+  match session.outcome {
+    :caught => {
+      next = session.next_inning else return
+      <button class="primary" autofocus on.click={session.go_to(next)}>"Next inning"</button>
+    }
+    :dropped => <button class="primary" autofocus on.click={session.start_over()}>
+      "Try again"
+    </button>
+    :in_play => {
+      // A pointer that left its square to reach this button would take the button with it.
+      if session.preview is none or session.glance is not none { return }
       <button class="primary" on.click={session.confirm()}>"March!"</button>
     }
-  </div>
+  }
+}
+
+view Praise() {
+  (used, par) = (session.game.commands.size, session.puzzle.par())
+
+  <strong>"Caught in {used.with_noun("command", "commands")}!"</strong>
+  if used <= par { " That's par, and a star." } else { " Do it in {par} for a star." }
+  if session.next_inning is none {
+    " That's the ball game: all {scores.catches} caught, with {scores.stars.with_noun("star", "stars")}."
+  }
 }
 
 view PlayByPlay() {

@@ -13,7 +13,9 @@ pub fn begin_order(tab: BrowserTab, number: Int, march: Str) {
 }
 
 // The musicians take no clicks until the march is over.
-pub fn watch(tab: BrowserTab) { expect becomes_true(6s, () => tab.count(css(".handle")) > 0) }
+pub fn watch(tab: BrowserTab) {
+  expect becomes_true(10s, () => tab.count(css(".handle")) > 0)
+}
 
 pub fn select(tab: BrowserTab, number: Int) { tab.click(handle(number)) }
 

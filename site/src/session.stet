@@ -5,9 +5,10 @@ import ./game { Game, Outcome }
 import ./innings
 import ./march { Command }
 import ./parade
+import ./scores
 
-pub var inning: Size = 0
-pub var game: Game = innings.puzzles[0].start()
+pub var inning: Size = scores.card.next_uncaught(innings.puzzles, 0) else 0
+pub var game: Game = innings.puzzles[@inning].start()
 var history = undo.History<Game>.new()
 
 pub var selected: Size? = none
@@ -24,6 +25,7 @@ pub live puzzle = innings.puzzles[@inning]
 
 // The ball doesn't land until the band has been seen to finish its march.
 pub live outcome: Outcome = if parade.is_marching { :in_play } else { @game.outcome() }
+pub live next_inning: Size? = scores.card.next_uncaught(innings.puzzles, @inning + 1)
 pub live can_undo = @history.can_undo()
 
 // The commands that the selected musician can be given.
@@ -68,6 +70,7 @@ fn give(take forecast: Forecast) {
   @history.record(before)
   deselect()
   @report = forecast
+  if @game.outcome() == :caught { scores.record(@puzzle.title, @game.commands.size) }
 }
 
 pub fn undo_command() {
@@ -81,4 +84,10 @@ pub fn start_over() {
   deselect()
   @history.clear()
   @game = @puzzle.start()
+}
+
+pub fn go_to(next: Size) {
+  if next == @inning { return }
+  @inning = next
+  start_over()
 }

@@ -1,11 +1,12 @@
 // The picture of the stadium, with its layers in order.
 import ./ball { Ball, Flight, Mark }
 import ./controls { Controls }
+import ./fanfare { Banner, Confetti }
 import ./formation { Formation }
 import ./obstacles { Obstacles }
 import ./parade
 import ./plan { Branch, Ghosts, Trails }
-import ./point { picture_height, picture_left, picture_top, picture_width }
+import ./point { middle_of, picture_height, picture_left, picture_top, picture_width }
 import ./pose
 import ./scenery { Scenery }
 import ./session
@@ -28,7 +29,15 @@ pub view Stage() {
       <Flight game={game}/>
       <Formation poses={@poses} tuba={game.tuba}/>
       if session.preview is some(forecast) { <Ghosts forecast={forecast} tuba={game.tuba}/> }
-      <Ball game={game} outcome={session.outcome}/>
+      <Ball key={session.inning} game={game} outcome={session.outcome}/>
+      match session.outcome {
+        :caught => {
+          <Confetti from={middle_of(game.mark).plus(10.0, -50.0)}/>
+          <Banner words="OOM-PAH!"/>
+        }
+        :dropped => <Banner words="THUD."/>
+        :in_play => {}
+      }
       if not parade.is_marching { <Controls/> }
     </svg>
   </div>

@@ -1,0 +1,107 @@
+import test_tabs { BrowserTab, css, open_tab, wait }
+import ./innings { puzzles }
+import ./screen { begin_order, drawn_links, drawn_places, order, place_of, status }
+
+with test_tabs
+
+fn medals(tab: BrowserTab) -> Text { tab.texts(css(".medal")).join("") }
+
+fn heading(tab: BrowserTab) -> Text { tab.texts(css(".eyebrow")).join("") }
+
+test "a catch over par gets a tick, and one at par gets a star that's never taken away" {
+  tab = open_tab("/")
+  order(tab, 3, "right 1")
+  order(tab, 3, "right 2")
+  expect status(tab) == "Caught in 2 commands! Do it in 1 for a star."
+  expect medals(tab) == "✓···········"
+
+  tab.click("Restart")
+  order(tab, 1, "right 3")
+  expect status(tab) == "Caught in 1 command! That's par, and a star."
+  expect medals(tab) == "★···········"
+
+  tab.click("Restart")
+  order(tab, 3, "right 1")
+  order(tab, 3, "right 2")
+  expect medals(tab) == "★···········"
+}
+
+test "a dropped ball scores nothing, and offers another try" {
+  tab = open_tab("/")
+  order(tab, 3, "right 1")
+  order(tab, 3, "right 1")
+  expect medals(tab) == "············" and tab.texts(css(".banner")) == ["THUD."]
+  tab.click("Try again")
+  expect tab.is_visible("2 commands left") and tab.count(css(".banner")) == 0
+}
+
+test "the page comes back with its scores, at the first inning that isn't caught" {
+  tab = open_tab("/")
+  order(tab, 3, "right 3")
+  tab.reload()
+  expect medals(tab) == "★···········" and heading(tab) == "Inning 2 · Par 2"
+}
+
+test "a scorecard that can't be read is no obstacle" {
+  tab = open_tab("/")
+  tab.store(:local, "scorecard", "\{\"fewest\": 7")
+  tab.reload()
+  order(tab, 3, "right 3")
+  expect medals(tab) == "★···········"
+}
+
+test "two tabs add to the same scorecard" {
+  (first, second) = (open_tab("/"), open_tab("/"))
+  second.click("Inning 2, not caught yet")
+  order(second, 2, "up 1")
+  begin_order(first, 3, "right 3")
+  order(second, 2, "right 3")
+  expect medals(first) == "★★··········" and medals(second) == "★★··········"
+}
+
+test "changing innings in the middle of a march leaves nothing behind" {
+  tab = open_tab("/")
+  tab.click("Inning 12, not caught yet")
+  begin_order(tab, 1, "down 1")
+  wait(100ms)
+  tab.click("Inning 3, not caught yet")
+  wait(2s)
+  expect drawn_places(tab) == [(3, 4), (2, 5), (4, 5), (1, 6), (5, 6)]
+  expect tab.is_disabled("Undo") and tab.is_visible("3 commands left")
+  expect tab.count(css(".fence")) == 2 and tab.count(css(".mascot")) == 0
+}
+
+test "a click on the inning that's being played doesn't lose the game" {
+  tab = open_tab("/")
+  order(tab, 3, "right 1")
+  tab.click("Inning 1, not caught yet")
+  expect tab.is_visible("1 command left")
+}
+
+test "in the handoff, the tuba's arrow is redrawn to his new guide" {
+  tab = open_tab("/")
+  tab.click("Inning 3, not caught yet")
+  expect drawn_links(tab) == "2>1 3>1 4>2 5>3"
+  order(tab, 2, "up 4")
+  expect drawn_places(tab) == [(3, 4), (2, 1), (4, 5), (1, 5), (5, 6)]
+  expect drawn_links(tab) == "2>1 3>1 4>1 5>3"
+  expect status(tab) == "No. 2 marches up 4. The tuba is blocked by the fence and adopts No. 1."
+}
+
+test "the whole game can be won at par, from the first inning to the last" {
+  set_time_limit(120s)
+  tab = open_tab("/")
+  tab.set_frame_rate(5)
+  for inning, puzzle in puzzles {
+    if inning > 0 { tab.click("Next inning") }
+    expect tab.is_visible(puzzle.title)
+    for (number, direction, steps) in puzzle.answer {
+      order(tab, number, "{direction.name} {steps}")
+    }
+
+    expect place_of(tab, ".plays-tuba") == place_of(tab, "#mark")
+  }
+
+  expect medals(tab) == "★".repeat(12) and not tab.is_visible("Next inning")
+  expect status(tab).ends_with("That's the ball game: all 12 caught, with 12 stars.")
+}

@@ -1,0 +1,15 @@
+import ./innings { puzzles }
+
+test "the next inning skips those that are caught, and goes round to any that were missed" {
+  var card = Scorecard {}
+  for inning in [0, 2] { card.record(puzzles[inning].title, 9) }
+  expect card.next_uncaught(puzzles[..4], 2) == 3
+  card.record(puzzles[3].title, 9)
+  expect card.next_uncaught(puzzles[..4], 2) == 1
+  card.record(puzzles[1].title, 9)
+  expect card.next_uncaught(puzzles[..4], 2) is none
+}
+
+test "no two puzzles share a title, since scores are kept by it" {
+  expect Set.of(puzzles.map(puzzle => puzzle.title)).size == puzzles.size
+}
