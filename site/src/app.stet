@@ -1,11 +1,12 @@
 // Catch It in the Tuba. This file lays out the page.
 import ./caption { Caption }
 import ./dugout { Briefing, Commands }
+import ./keys
 import ./scoreboard { Scoreboard }
 import ./stage { Stage }
 
 view Page() {
-  <main class="dark">
+  <main class="dark" on.keydown={keys.press(event)}>
     <div class="before">
       <header><h1>"Catch It in " <span>"the Tuba"</span></h1></header>
       <Scoreboard/>

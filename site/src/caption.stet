@@ -58,6 +58,6 @@ view PlayByPlay() {
     {describe_march(forecast, game.tuba)}
   } else {
     <strong>"Bring the tuba to the gold ring."</strong>
-    " Each arrow points from a musician to her guide. Pick one to move her."
+    " Each arrow points from a musician to her guide. Click or drag one to move her."
   }
 }

@@ -1,4 +1,5 @@
 // The layer of the picture that takes presses: the musicians, and the squares they can march to.
+import ./aiming
 import ./commentary { describe_command }
 import ./forecast { Forecast }
 import ./march { Command }
@@ -12,22 +13,57 @@ pub view Controls() {
   for choice in session.choices key describe_command(choice.command) { <Target choice={choice}/> }
 }
 
+// The pointer that's holding a musician, and where it took hold.
+data Grip { pointer: Int, x: F64, y: F64 }
+
+// A press selects a musician, and a drag from there gives her a command.
 view Handle(musician: Size) {
+  var grip: Grip? = none
+
+  fn take_hold(event: PointerEvent) {
+    if event.button != 0 { return }
+    session.select(musician)
+    @grip = Grip { pointer: event.id, x: event.x, y: event.y }
+  }
+
+  fn is_held_by(event: PointerEvent) -> Bool {
+    @grip?.pointer == event.id and session.selected == musician
+  }
+
+  // The handle is one square in size, so it's the measure of the drag.
+  fn drag(event: PointerEvent) {
+    start = @grip else return
+    if not is_held_by(event) { return }
+    (across, downward) = ((event.x - start.x) / event.width, (event.y - start.y) / event.height)
+    session.glance_at(aiming.pulled(session.offered, across, downward))
+  }
+
+  fn let_go(event: PointerEvent, is_canceled: Bool) {
+    if not is_held_by(event) { return }
+    @grip = none
+    if is_canceled { session.glance_at(none) } else { session.confirm() }
+  }
+
   square = session.game.band.squares.get(musician) else return
   at = middle_of(square)
 
-  <rect
-    class="handle"
-    role="button"
-    aria-label="{name_of(musician)}, {instrument_of(musician, session.game.tuba).title}"
-    aria-pressed={session.selected == musician}
-    x={at.x - 50.0}
-    y={at.y - 50.0}
-    width="100"
-    height="100"
-    rx="16"
-    on.click={session.select(musician)}
-  />
+  <g transform="translate({at.x - 50.0} {at.y - 50.0})">
+    <rect
+      class="handle"
+      role="button"
+      aria-label="{name_of(musician)}, {instrument_of(musician, session.game.tuba).title}"
+      aria-pressed={session.selected == musician}
+      width="100"
+      height="100"
+      on.pointerdown={take_hold(event)}
+      on.pointermove={drag(event)}
+      on.pointerup={let_go(event, false)}
+      on.pointercancel={let_go(event, true)}
+      // A screen reader can click without any pointer.
+      on.click={if event.click_count == 0 { session.select(musician) }}
+    />
+    <rect class="outline" x="2" y="2" width="96" height="96" rx="16"/>
+  </g>
 }
 
 // A mouse previews a command by hovering. A finger can't, so its first tap only previews.
@@ -56,13 +92,15 @@ view Target(choice: Forecast) {
   >
     if is_shared {
       <rect x="-50" y="-24" width="100" height="44"/>
+    } else if not (0.0 < at.x < field_width and 0.0 < at.y < field_height) {
+      <circle class="wall" r="26"/>
     } else {
       <rect x="-50" y="-50" width="100" height="100"/>
     }
     if choice.blocks(command.musician) {
       <path class="bump" d="M0-17l17 17-17 17-17-17z"/>
     } else if session.previewed != command {
-      <circle r="11"/>
+      <circle class="dot" r="11"/>
     }
   </g>
 }

@@ -29,12 +29,13 @@ pub live next_inning: Size? = scores.card.next_uncaught(innings.puzzles, @inning
 pub live can_undo = @history.can_undo()
 
 // The commands that the selected musician can be given.
-pub live choices: List<Forecast> = match @selected {
+pub live offered: List<Command> = match @selected {
   some(musician) if @game.can_command(musician) =>
-    march.options(@game.band, musician).map(((command, _)) => Forecast(@game.band, command))
+    march.options(@game.band, musician).map(((command, _)) => command)
   else => []
 }
 
+pub live choices: List<Forecast> = @offered.map(command => Forecast(@game.band, command))
 pub live previewed: Command? = if @glance is none { @aim } else { @glance }
 pub live preview: Forecast? = @choices.first_where(choice => choice.command == @previewed)
 

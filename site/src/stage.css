@@ -5,4 +5,4 @@
   -webkit-tap-highlight-color: transparent;
 }
 
-svg { display: block; width: 100% }
+svg { display: block; width: 100%; touch-action: pinch-zoom }

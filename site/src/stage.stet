@@ -19,7 +19,13 @@ pub view Stage() {
 
   game = session.game
 
-  <div id="field" role="group" aria-label="The field" tabindex="0">
+  <div
+    id="field"
+    role="group"
+    aria-label="The field"
+    tabindex="0"
+    on.keydown.enter.prevent={session.confirm()}
+  >
     <svg viewBox="{picture_left} {picture_top} {picture_width} {picture_height}">
       <Scenery is_cheering={session.outcome == :caught}/>
       <Mark game={game}/>

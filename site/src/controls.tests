@@ -1,0 +1,68 @@
+import test_tabs { BrowserTab, css, open_blank_tab, open_tab }
+import ./screen { drawn_places, handle, status, watch }
+
+with test_tabs
+
+// Moves the pointer to this many squares from the middle of No. 3's own. The picture is ten squares
+// wide, and the field begins half a square in and two and a half down.
+fn point_from_drummer(tab: BrowserTab, across: F64, downward: F64) {
+  size = tab.bounding_box(css("#field")).width / 10.0
+  tab.point_at(css("#field"), (4.0 + across) * size, (7.0 + downward) * size)
+}
+
+fn start_drag(tab: BrowserTab) {
+  point_from_drummer(tab, 0.0, 0.0)
+  tab.pointer_down()
+  point_from_drummer(tab, 2.2, -0.8)
+}
+
+test "dragging a musician previews her march, and letting go gives the command" {
+  tab = open_tab("/")
+  start_drag(tab)
+  expect status(tab) == "No. 3 marches right 2." and tab.is_visible("2 commands left")
+  tab.pointer_up()
+  watch(tab)
+  expect drawn_places(tab) == [(5, 3), (3, 2), (5, 4), (1, 1), (3, 5)]
+}
+
+test "a drag that comes back to where it began costs nothing" {
+  tab = open_tab("/")
+  start_drag(tab)
+  point_from_drummer(tab, 0.3, 0.0)
+  tab.pointer_up()
+  expect tab.is_visible("2 commands left")
+}
+
+test "a drag is called off by Escape, or by picking someone else" {
+  tab = open_tab("/")
+  start_drag(tab)
+  tab.press(each("escape", "2"))
+  point_from_drummer(tab, 3.0, 0.0)
+  tab.pointer_up()
+  expect tab.is_visible("2 commands left")
+}
+
+test "a touch that's interrupted gives no command, and the next one works" {
+  tab = open_blank_tab()
+  tab.add_touch_screen()
+  tab.visit("/")
+  size = tab.bounding_box(css(".ground")).width / 9.0
+  tab.finger_down(handle(3), size / 2.0, size / 2.0)
+  tab.finger_move(css(".ground"), 4.5 * size, 4.5 * size)
+  expect status(tab) == "No. 3 marches right 1."
+  tab.cancel_touch()
+  expect tab.is_visible("2 commands left") and tab.count(css(".ghost-mark")) == 0
+
+  tab.finger_down(handle(3), size / 2.0, size / 2.0)
+  tab.finger_move(css(".ground"), 3.5 * size, 5.5 * size)
+  tab.finger_up()
+  expect tab.texts(css(".given")) == ["No. 3, down 1"]
+}
+
+test "a double click on a square gives one command" {
+  tab = open_tab("/")
+  tab.click(handle(3))
+  tab.double_click("No. 3, right 1")
+  watch(tab)
+  expect tab.texts(css(".given")) == ["No. 3, right 1"]
+}

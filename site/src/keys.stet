@@ -1,0 +1,50 @@
+// The keyboard.
+import widgets/shortcuts { Command }
+import ./aiming
+import ./grid { Direction }
+import ./session
+
+pub type Shortcut = pick(Size) | aim(Direction) | let_go | undo | restart
+
+var listener = shortcuts.Listener()
+
+// These always apply.
+pub const general: List<Command<Shortcut>> = [
+  Command { id: :let_go, label: "Let go of a musician", keys: "escape" },
+  Command { id: :undo, label: "Undo", keys: "u" },
+  Command { id: :restart, label: "Restart", keys: "r" },
+]
+
+fn available() -> List<Command<Shortcut>> {
+  var commands = general + [Command { id: Shortcut.undo, label: "Undo", keys: "mod+z" }]
+  for musician in 0..session.game.band.size() {
+    commands.push(Command { id: :pick(musician), label: "Pick", keys: "{musician + 1}" })
+  }
+
+  // With nobody selected, the arrows are left to scroll the page.
+  if session.selected is not none {
+    for direction in Direction.all {
+      commands.push(Command { id: :aim(direction), label: "Aim", keys: direction.name })
+    }
+  }
+
+  commands
+}
+
+// Enter belongs to whatever has the focus, so a key that aims also moves the focus to the field.
+pub fn press(event: KeyEvent) {
+  shortcut = @listener.press(event, available()) else return
+  match shortcut {
+    :pick(musician) => {
+      session.select(musician)
+      if session.selected is not none { Window.focus("field") }
+    }
+    :aim(direction) => {
+      session.aim_at(aiming.nudged(session.offered, session.previewed, direction))
+      Window.focus("field")
+    }
+    :let_go => session.deselect()
+    :undo => session.undo_command()
+    :restart => session.start_over()
+  }
+}

@@ -1,0 +1,41 @@
+import test_tabs { BrowserTab, css, open_tab }
+import ./screen { status, watch }
+
+with test_tabs
+
+fn press_all(tab: BrowserTab, keys: Str) {
+  for key in keys.words() { tab.press(key) }
+}
+
+test "an inning can be won, and the next begun, with the keyboard alone" {
+  tab = open_tab("/")
+  press_all(tab, "3 up right right right right left")
+  expect status(tab) == "No. 3 marches right 3. That's a catch!"
+  tab.press("enter")
+  watch(tab)
+  tab.press("enter")
+  expect tab.is_visible("Branch Out")
+  press_all(tab, "2 up enter")
+  expect tab.texts(css(".given")) == ["No. 2, up 1"]
+}
+
+test "a quick player needn't wait for a march to end" {
+  tab = open_tab("/")
+  press_all(tab, "2 up enter enter 4 down enter")
+  expect tab.texts(css(".given")) == ["No. 2, up 1", "No. 4, down 1"]
+}
+
+test "keys undo and restart" {
+  tab = open_tab("/")
+  press_all(tab, "2 up enter 4 down enter")
+  tab.press(each("u", "ctrl+z"))
+  expect tab.texts(css(".given")) == ["No. 2, up 1"]
+  tab.press("r")
+  expect tab.count(css(".given")) == 0
+}
+
+test "no keys can command the tuba, or a number that nobody wears" {
+  tab = open_tab("/")
+  press_all(tab, each("5 right enter", "9 right enter", "3 right escape enter"))
+  expect tab.is_visible("2 commands left")
+}
