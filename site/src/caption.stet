@@ -54,6 +54,8 @@ view PlayByPlay() {
     if forecast.after.squares[game.tuba] == game.mark { " " <strong>"That's a catch!"</strong> }
   } else if session.selected is some(musician) {
     {describe_selection(game, musician)}
+  } else if session.is_stumped {
+    "The band director can't see a way from here. Try undoing a command."
   } else if session.report is some(forecast) {
     {describe_march(forecast, game.tuba)}
   } else {

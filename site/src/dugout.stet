@@ -34,6 +34,10 @@ pub view Commands() {
         <Icon name={icons.rotate_ccw}/>
         "Restart"
       </button>
+      <button disabled={game.outcome() != :in_play} on.click={session.ask_for_hint()}>
+        <Icon name={icons.lightbulb}/>
+        "Hint"
+      </button>
     </div>
   </section>
 }

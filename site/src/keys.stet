@@ -4,7 +4,7 @@ import ./aiming
 import ./grid { Direction }
 import ./session
 
-pub type Shortcut = pick(Size) | aim(Direction) | let_go | undo | restart
+pub type Shortcut = pick(Size) | aim(Direction) | let_go | undo | restart | hint
 
 var listener = shortcuts.Listener()
 
@@ -13,6 +13,7 @@ pub const general: List<Command<Shortcut>> = [
   Command { id: :let_go, label: "Let go of a musician", keys: "escape" },
   Command { id: :undo, label: "Undo", keys: "u" },
   Command { id: :restart, label: "Restart", keys: "r" },
+  Command { id: :hint, label: "Hint", keys: "h" },
 ]
 
 fn available() -> List<Command<Shortcut>> {
@@ -46,5 +47,6 @@ pub fn press(event: KeyEvent) {
     :let_go => session.deselect()
     :undo => session.undo_command()
     :restart => session.start_over()
+    :hint => session.ask_for_hint()
   }
 }

@@ -2,6 +2,7 @@
 import extra/undo
 import ./forecast { Forecast }
 import ./game { Game, Outcome }
+import ./hint
 import ./innings
 import ./march { Command }
 import ./parade
@@ -20,6 +21,7 @@ pub var glance: Command? = none
 
 // What the latest command did, until the player turns to something else.
 pub var report: Forecast? = none
+pub var is_stumped = false
 
 pub live puzzle = innings.puzzles[@inning]
 
@@ -50,6 +52,7 @@ pub fn deselect() {
   @selected = none
   aim_at(none)
   @report = none
+  @is_stumped = false
 }
 
 pub fn aim_at(command: Command?) {
@@ -72,6 +75,19 @@ fn give(take forecast: Forecast) {
   deselect()
   @report = forecast
   if @game.outcome() == :caught { scores.record(@puzzle.title, @game.commands.size) }
+}
+
+// Previews a command that leads to a catch.
+pub fn ask_for_hint() {
+  if @game.outcome() != :in_play { return }
+  if hint.next_command(@game, @puzzle.solution()) is some(command) {
+    select(command.musician)
+    aim_at(command)
+    Window.focus("field")
+  } else {
+    deselect()
+    @is_stumped = true
+  }
 }
 
 pub fn undo_command() {

@@ -1,0 +1,43 @@
+import test_tabs { css, open_tab }
+import ./innings { puzzles }
+import ./screen { order, status }
+
+test "wherever a first command leads, hints that begin go on to a catch" {
+  set_time_limit(120s)
+  puzzle = puzzles[each(0..puzzles.size)]
+  start = puzzle.start()
+  for (first, _) in march.options(start.band, 0)[..2] {
+    var game = copy start
+    expect game.give(first) is not none
+    while next_command(game, puzzle.solution()) is some(command) {
+      expect game.give(command) is not none
+    }
+
+    expect game.outcome() == :caught or game.commands == [first]
+  }
+}
+
+test "a hint is only a preview until it's taken" with test_tabs {
+  tab = open_tab("/")
+  tab.click("Hint")
+  expect status(tab) == "No. 3 marches right 3. That's a catch!"
+  expect tab.is_visible("2 commands left")
+  tab.click("March!")
+  expect tab.texts(css(".given")) == ["No. 3, right 3"] and tab.is_disabled("Hint")
+}
+
+test "a hint starts from wherever the band has got to" with test_tabs {
+  tab = open_tab("/")
+  order(tab, 3, "right 1")
+  tab.click("Hint")
+  expect status(tab) == "No. 1 marches right 2. That's a catch!"
+}
+
+test "when there's no way left, the hint says to undo" with test_tabs {
+  tab = open_tab("/")
+  order(tab, 3, "up 1")
+  tab.click("Hint")
+  expect status(tab) == "The band director can't see a way from here. Try undoing a command."
+  tab.click("Undo")
+  expect status(tab).starts_with("Bring the tuba")
+}
