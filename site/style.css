@@ -18,7 +18,18 @@
 }
 
 body, main.dark {
+  --accent: var(--panel);
+  --font-size: 15px;
   background: var(--night);
+  font-size: var(--font-size);
+}
+
+.eyebrow, h3 {
+  margin: 0;
+  color: var(--brass);
+  font: 700 0.78rem var(--font-sans);
+  letter-spacing: 0.09em;
+  text-transform: uppercase;
 }
 
 /* The band and the crowd share these. */

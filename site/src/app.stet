@@ -2,6 +2,7 @@
 import ./caption { Caption }
 import ./dugout { Briefing, Commands }
 import ./keys
+import ./lineup { Lineup }
 import ./scoreboard { Scoreboard }
 import ./stage { Stage }
 
@@ -16,6 +17,6 @@ view Page() {
       <Stage/>
       <Caption/>
     </div>
-    <div class="after"><Commands/></div>
+    <div class="after"><Commands/><Lineup/></div>
   </main>
 }

@@ -8,7 +8,13 @@ import ./roster { instrument_of, name_of }
 import ./session
 
 pub view Controls() {
-  <rect class="ground" width={field_width} height={field_height} on.click={session.deselect()}/>
+  <rect
+    class="ground"
+    role="presentation"
+    width={field_width}
+    height={field_height}
+    on.click={session.deselect()}
+  />
   for musician in 0..session.game.band.size() { <Handle musician={musician}/> }
   for choice in session.choices key describe_command(choice.command) { <Target choice={choice}/> }
 }
@@ -48,6 +54,7 @@ view Handle(musician: Size) {
   at = middle_of(square)
 
   <g transform="translate({at.x - 50.0} {at.y - 50.0})">
+    // allow(a11y): the keyboard picks a musician by her number, in keys.stet.
     <rect
       class="handle"
       role="button"
@@ -74,6 +81,7 @@ view Target(choice: Forecast) {
   // On a bandmate's square it keeps to her feet, so that she can still be selected.
   is_shared = band.squares.any(other => middle_of(other) == at)
 
+  // allow(a11y): the keyboard aims with the arrows, in keys.stet.
   <g
     class="target"
     class.faint={session.previewed is not none and session.previewed != command}

@@ -1,16 +1,9 @@
 section { display: grid; gap: 0.5rem }
-h2, h3, p { margin: 0 }
+h2, p { margin: 0 }
 
 .briefing { gap: 0.2rem }
 h2 { font-size: 1.45rem; color: var(--chalk) }
 .tip { color: var(--soft); line-height: 1.45 }
-
-.eyebrow, h3 {
-  color: var(--brass);
-  font: 700 0.78rem var(--font-sans);
-  letter-spacing: 0.09em;
-  text-transform: uppercase;
-}
 
 ol {
   display: grid;
@@ -36,3 +29,5 @@ li {
 li.given { border: none; background: var(--panel); color: var(--chalk) }
 
 .buttons { display: grid; grid-template-columns: repeat(3, 1fr); gap: 0.4rem }
+button { background: var(--panel) }
+button:hover:enabled { background: #323d78 }

@@ -1,0 +1,25 @@
+import test_tabs { BrowserTab, css, open_tab }
+import ./screen { order, status }
+
+with test_tabs
+
+// The uniform numbers at one depth of the outline, where the leader's is 1.
+fn at_level(tab: BrowserTab, level: Int) -> List<Text> {
+  tab.texts(css("[role=treeitem][aria-level='{level}'] .uniform"))
+}
+
+test "the outline shows each musician under her guide, and follows a change" {
+  tab = open_tab("/")
+  expect tab.texts(css(".lineup .uniform")) == ["No. 1", "No. 2", "No. 4", "No. 3", "No. 5"]
+  expect at_level(tab, 3) == ["No. 4", "No. 5"]
+  order(tab, 4, "down 4")
+  expect tab.texts(css(".lineup .uniform")) == ["No. 1", "No. 2", "No. 3", "No. 5", "No. 4"]
+  expect at_level(tab, 4) == ["No. 4"]
+}
+
+test "a musician who is picked in the outline can be aimed with the arrows" {
+  tab = open_tab("/")
+  tab.click(css(".lineup .uniform", text: "No. 3"))
+  tab.press("down")
+  expect status(tab) == "No. 3 marches down 1."
+}
