@@ -12,10 +12,6 @@ main {
 .before, .after { display: grid; align-content: start; gap: 1rem; padding-inline: 0.4rem }
 .ballpark { align-self: start; border-radius: 14px; box-shadow: 0 12px 48px #0008 }
 
-header { display: flex; align-items: center; gap: 0.15rem }
-h1 { flex: 1; margin: 0; color: var(--chalk); font-size: 1.4rem; line-height: 1.1 }
-h1 span { color: var(--brass); white-space: nowrap }
-
 /* In a wide window the field is as large as the height allows, and the rest goes beside it. */
 @media (min-width: 50rem) and (orientation: landscape) {
   main {

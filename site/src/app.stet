@@ -3,13 +3,14 @@ import ./caption { Caption }
 import ./dugout { Briefing, Commands }
 import ./keys
 import ./lineup { Lineup }
+import ./masthead { Masthead }
 import ./scoreboard { Scoreboard }
 import ./stage { Stage }
 
 view Page() {
   <main class="dark" on.keydown={keys.press(event)}>
     <div class="before">
-      <header><h1>"Catch It in " <span>"the Tuba"</span></h1></header>
+      <Masthead/>
       <Scoreboard/>
       <Briefing/>
     </div>

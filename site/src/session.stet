@@ -70,7 +70,7 @@ pub fn confirm() {
 fn give(take forecast: Forecast) {
   before = copy @game
   beats = @game.give(forecast.command) else return
-  parade.perform(before.band, beats, forecast.command.direction)
+  parade.perform(before.band, beats, forecast.command.direction, @game.outcome())
   @history.record(before)
   deselect()
   @report = forecast

@@ -1,0 +1,12 @@
+import test_tabs { open_tab }
+import ./screen { order }
+
+test "the sound can be turned off, and stays off" with test_tabs {
+  tab = open_tab("/")
+  expect tab.attribute("Sound", "aria-pressed") == "true"
+  tab.click("Sound")
+  tab.reload()
+  expect tab.attribute("Sound", "aria-pressed") == "false"
+  order(tab, 3, "right 3")
+  expect tab.is_visible("Next inning")
+}
