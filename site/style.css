@@ -32,6 +32,12 @@ body, main.dark {
   text-transform: uppercase;
 }
 
+dialog {
+  width: min(36rem, 100% - 1rem);
+  max-width: none;
+  background: var(--panel);
+}
+
 /* The band and the crowd share these. */
 .skin-0 { fill: #f3c9a5 }
 .skin-1 { fill: #9c6642 }

@@ -60,3 +60,18 @@ test "the tuba is offered no squares, and a click on the grass lets go of a musi
   tab.click(css(".ground"))
   expect tab.count(css(".target")) == 0
 }
+
+test "the page fits a small phone" {
+  tab = open_tab("/")
+  tab.resize(340, 700)
+  tab.click("Inning 12, not caught yet")
+  order(tab, 1, "down 1")
+  expect not tab.overflows_horizontally(css("html"))
+}
+
+test "clicking about at random never breaks the page" {
+  set_time_limit(120s)
+  tab = open_tab("/")
+  tab.set_frame_rate(5)
+  tab.run_random_steps(60)
+}
