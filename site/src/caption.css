@@ -12,3 +12,8 @@
 p { flex: 1; margin: 0; line-height: 1.35 }
 strong { color: var(--brass) }
 button { flex: none }
+
+@media (max-width: 30rem) {
+  .caption { padding-inline: 0.7rem }
+  p { font-size: 0.82rem; line-height: 1.25 }
+}

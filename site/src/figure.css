@@ -6,6 +6,8 @@
   stroke-linejoin: round;
 }
 
+.faded { opacity: 0.6 }
+
 .plays-mace { --jacket: var(--chalk); --number: #b51f2c }
 .plays-tuba { --jacket: #2c4fc4 }
 

@@ -3,13 +3,14 @@ import ./point { Point }
 import ./pose { Pose }
 import ./roster { Instrument, uniform_number }
 
-pub view Figure(pose: Pose, instrument: Instrument) {
+pub view Figure(pose: Pose, instrument: Instrument, is_faded: Bool) {
   // Everyone keeps an eye on her guide.
   gaze = pose.at.heading(pose.guide_at else pose.at)
 
   <g
     id="figure-{uniform_number(pose.musician)}"
     class="figure plays-{instrument.name}"
+    class.faded={is_faded}
     transform="translate({pose.at.x} {pose.at.y})"
   >
     <ellipse class="shadow" cy="40" rx="28" ry="7"/>

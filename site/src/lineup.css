@@ -13,3 +13,5 @@ section { display: grid; gap: 0.4rem }
 
 .uniform[data-plays="drum major"] { background: var(--chalk); color: #b51f2c }
 .uniform[data-plays="tuba"] { background: var(--brass); color: var(--ink) }
+
+section :global([aria-selected="true"]) { background: var(--panel) }

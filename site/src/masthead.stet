@@ -18,7 +18,12 @@ pub view Masthead() {
     >
       <Icon name={if music.is_on { icons.volume_2 } else { icons.volume_x }}/>
     </button>
-    <button class="ghost icon" aria-label="How to play" data-tip="How to play" on.click={@shows_help = true}>
+    <button
+      class="ghost icon"
+      aria-label="How to play"
+      data-tip="How to play"
+      on.click={@shows_help = true}
+    >
       <Icon name={icons.circle_question_mark}/>
     </button>
     <Tooltips/>

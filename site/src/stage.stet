@@ -29,12 +29,11 @@ pub view Stage() {
     <svg viewBox="{picture_left} {picture_top} {picture_width} {picture_height}">
       <Scenery is_cheering={session.outcome == :caught}/>
       <Mark game={game}/>
+      if session.outcome == :in_play { <Flight game={game}/> }
       if session.selected is some(head) { <Branch band={game.band} head={head}/> }
       if session.preview is some(forecast) { <Trails forecast={forecast}/> }
       <Obstacles field={game.band.field}/>
-      <Flight game={game}/>
-      <Formation poses={@poses} tuba={game.tuba}/>
-      if session.preview is some(forecast) { <Ghosts forecast={forecast} tuba={game.tuba}/> }
+      <Formation poses={@poses} tuba={game.tuba} preview={session.preview}/>
       <Ball key={session.inning} game={game} outcome={session.outcome}/>
       match session.outcome {
         :caught => {
@@ -45,6 +44,7 @@ pub view Stage() {
         :in_play => {}
       }
       if not parade.is_marching { <Controls/> }
+      if session.preview is some(forecast) { <Ghosts forecast={forecast} tuba={game.tuba}/> }
     </svg>
   </div>
 }
