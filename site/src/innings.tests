@@ -17,3 +17,15 @@ test "each picture is a whole field" {
   puzzle = puzzles[each(0..puzzles.size)]
   expect puzzle.picture.lines().map(line => line.words().list().size) == List.filled(7, 9)
 }
+
+test "from the third inning on, the answer hands the tuba to another guide" {
+  puzzle = puzzles[each(2..puzzles.size)]
+  var game = puzzle.start(), guides = Set<Size?>()
+  guides.add(game.band.chain.guides[game.tuba])
+  for command in puzzle.solution() {
+    expect game.give(command) is not none
+    guides.add(game.band.chain.guides[game.tuba])
+  }
+
+  expect guides.size > 1
+}
