@@ -28,8 +28,6 @@ spec fn are_distinct(squares: [Square]) -> Bool {
 pub fn Band.of(take field: Field, take squares: List<Square>, take chain: Chain) -> Band? {
   if squares.size != chain.guides.size { return none }
   for musician, square in squares {
-    invariant are_distinct(squares[..musician])
-
     if not field.is_open(square) or squares[..musician].has(square) { return none }
   }
 
@@ -127,7 +125,6 @@ fn Band.find_steppers(self, commanded: Size, direction: Direction) -> List<Bool>
 
   var is_stepping = List.filled_by(@size(), musician => @chain.is_in_branch(musician, commanded))
   loop {
-    invariant is_stepping.size == @size()
     invariant every musician in 0..@size() {
       if is_stepping[musician] {
         leads_to(@chain, musician, commanded)

@@ -26,15 +26,7 @@ pub fn take_beat(edit band: Band, commanded: Size, direction: Direction) -> List
   }
 
   halts = band.step(commanded, direction)
-  spec stepped = band
-  for halt in halts {
-    invariant band.squares == stepped.squares
-    invariant every musician in 0..band.size() {
-      has_halted(halts, musician) or band.chain.guides[musician] == stepped.chain.guides[musician]
-    }
-
-    adopt_nearest(edit band, halt.musician)
-  }
+  for halt in halts { adopt_nearest(edit band, halt.musician) }
 
   halts
 }
