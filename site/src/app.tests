@@ -14,6 +14,19 @@ test "the first screen shows the band, its guides and the mark" {
   expect tab.is_disabled("Undo") and tab.is_disabled("Restart")
 }
 
+test "fences and mascots are drawn on their own squares" {
+  tab = open_tab("/")
+  tab.click("Inning 4, not caught yet")
+  expect tab.count(css(".mascot")) == 2 and tab.count(css(".fence")) == 3
+  for (column, row) in [(2, 0), (5, 4)] {
+    expect tab.count(css(".mascot[transform='translate({column}50 {row * 100 + 50})']")) == 1
+  }
+
+  for column in 6..=8 {
+    expect tab.count(css(".fence[transform='translate({column}50 450)']")) == 1
+  }
+}
+
 test "a command moves one branch, and uses up a command" {
   tab = open_tab("/")
   order(tab, 2, "right 2")
@@ -26,6 +39,9 @@ test "bringing the tuba to the mark catches the ball, and ends the game" {
   tab = open_tab("/")
   order(tab, 3, "right 3")
   expect tab.count(css(".ball-caught")) == 1
+
+  // The tuba's square has its middle at (450, 550), and his bell is above it and a little right.
+  expect (tab.attribute(css(".ball"), "style") else "").contains("460px 492px")
   select(tab, 3)
   expect tab.count(css(".target")) == 0
 }

@@ -1,5 +1,5 @@
 import test_tabs { css, open_blank_tab, open_tab }
-import ./screen { drawn_links, drawn_places, place_of, select, status, watch }
+import ./screen { arrow_end, drawn_links, drawn_places, place_of, select, status, watch }
 
 with test_tabs
 
@@ -40,6 +40,22 @@ test "a change of guide is previewed as an arrow, which goes when the pointer le
   expect tab.count(css(".tone-planned")) == 1 and drawn_links(tab) == "2>1 3>1 4>2 5>3"
   tab.hover(css("h1"))
   expect tab.count(css(".tone-planned")) == 0
+}
+
+test "a previewed arrow points at where the new guide will be, and not where she is" {
+  tab = open_tab("/")
+  tab.click("Inning 10, not caught yet")
+  select(tab, 1)
+  tab.hover("No. 1, up 4")
+  expect place_of(tab, "#figure-2") == (2, 5) and place_of(tab, "#ghost-2") == (2, 4)
+  expect arrow_end(tab, ".tone-planned") == (2, 4)
+}
+
+test "each dot is on the square that its command marches to" {
+  tab = open_tab("/")
+  select(tab, 3)
+  expect place_of(tab, "[aria-label='No. 3, right 3']") == (6, 4)
+  expect place_of(tab, "[aria-label='No. 3, up 1']") == (3, 3)
 }
 
 test "a finger previews with its first tap, and marches with its second" {

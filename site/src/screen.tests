@@ -38,12 +38,15 @@ pub fn drawn_links(tab: BrowserTab) -> Text {
   places = drawn_places(tab)
   var links = List<Text>()
   for number in 2..=places.size {
-    path = tab.attribute(css("#link-{number} .shaft"), "d") else panic("she has no arrow")
-    guide = places.find(last_square(path)) else panic("her arrow points at nobody")
+    guide = places.find(arrow_end(tab, "#link-{number}")) else panic("her arrow points at nobody")
     links.push("{number}>{guide + 1}")
   }
 
   links.join(" ")
+}
+
+pub fn arrow_end(tab: BrowserTab, selector: Str) -> (Int, Int) {
+  last_square(tab.attribute(css("{selector} .shaft"), "d") else panic("there's no arrow"))
 }
 
 fn last_square(coordinates: Str) -> (Int, Int) {
