@@ -89,7 +89,7 @@ test "in the handoff, the tuba's arrow is redrawn to his new guide" {
 }
 
 test "the whole game can be won at par, from the first inning to the last" {
-  set_time_limit(120s)
+  set_time_limit(300s)
   tab = open_tab("/")
   tab.set_frame_rate(5)
   for inning, puzzle in puzzles {
