@@ -79,6 +79,14 @@ pub fn Band.step(edit self, commanded: Size, direction: Direction) -> List<Halt>
       and faces(self, halt.musician, direction, halt.blocker)
   }
 
+  // The blocked are just those who tried to step and didn't, each listed once, in uniform order.
+  claim every musician in 0..@size() {
+    has_halted(result, musician)
+      == (has_tried(before, self, musician, commanded) and not has_moved(before, self, musician))
+  }
+
+  claim are_in_uniform_order(result)
+
   is_stepping = @find_steppers(commanded, direction)
   halts = @find_halts(commanded, direction, is_stepping)
   @squares = List.filled_by(@size(), musician => {
@@ -95,6 +103,21 @@ pub fn Band.step(edit self, commanded: Size, direction: Direction) -> List<Halt>
 
 pub spec fn has_halted(halts: [Halt], musician: Size) -> Bool {
   any halt in halts { halt.musician == musician }
+}
+
+spec fn are_in_uniform_order(halts: [Halt]) -> Bool {
+  every later in 0..halts.size {
+    every earlier in 0..later { halts[earlier].musician < halts[later].musician }
+  }
+}
+
+spec fn has_moved(before: Band, after: Band, musician: Size) -> Bool {
+  after.squares[musician] != before.squares[musician]
+}
+
+spec fn has_tried(before: Band, after: Band, musician: Size, commanded: Size) -> Bool {
+  musician == commanded
+    or (before.chain.guides[musician] is some(guide) and has_moved(before, after, guide))
 }
 
 pub spec fn offset_from_guide(band: Band, musician: Size) -> (Int, Int)? {
@@ -160,6 +183,8 @@ fn Band.find_halts(self, commanded: Size, direction: Direction, is_stepping: [Bo
       @blocker(musician, direction, is_stepping) is none or has_halted(result, musician)
     }
   }
+
+  claim are_in_uniform_order(result)
 
   var halts = List<Halt>()
   for musician in 0..@size() {
