@@ -1,5 +1,5 @@
 // A band on its field, and what happens when one of its musicians is told to take a step.
-import ./chain { Chain, leads_to }
+import ./chain { Chain, depth_of, leads_to }
 import ./field { Field, Obstacle }
 import ./grid { Direction, Square }
 
@@ -87,6 +87,18 @@ pub fn Band.step(edit self, commanded: Size, direction: Direction) -> List<Halt>
 
   claim are_in_uniform_order(result)
 
+  // As many step as can, so a file that has room can't all stand and block one another.
+  claim every group: List<Bool> {
+    if could_step_together(before, group, commanded, direction) {
+      every musician in 0..@size() {
+        if group[musician] { has_moved(before, self, musician) }
+      }
+    }
+  }
+
+  claim terminates
+  claim never panics except ["deep recursion"]
+
   is_stepping = @find_steppers(commanded, direction)
   halts = @find_halts(commanded, direction, is_stepping)
   @squares = List.filled_by(@size(), musician => {
@@ -120,6 +132,41 @@ spec fn has_tried(before: Band, after: Band, musician: Size, commanded: Size) ->
     or (before.chain.guides[musician] is some(guide) and has_moved(before, after, guide))
 }
 
+// Each of the group is commanded or has her guide in it, and faces an open square that's free or
+// being left.
+spec fn could_step_together(
+  band: Band,
+  group: [Bool],
+  commanded: Size,
+  direction: Direction,
+) -> Bool {
+  group.size == band.size() and every musician, square in band.squares {
+    if group[musician] {
+      (musician == commanded or (band.chain.guides[musician] is some(guide) and group[guide]))
+        and square.next(direction) is some(ahead)
+        and band.field.is_open(ahead)
+        and every other, taken in band.squares { taken != ahead or group[other] }
+    }
+  }
+}
+
+proof fn steppers_are_in_branch(
+  band: Band,
+  group: [Bool],
+  commanded: Size,
+  direction: Direction,
+  musician: Size,
+) {
+  require musician < band.size()
+  require could_step_together(band, group, commanded, direction) and group[musician]
+  claim leads_to(band.chain, musician, commanded)
+  decreases depth_of(band.chain, musician)
+
+  if musician != commanded and band.chain.guides[musician] is some(guide) {
+    steppers_are_in_branch(band, group, commanded, direction, guide)
+  }
+}
+
 pub spec fn offset_from_guide(band: Band, musician: Size) -> (Int, Int)? {
   guide = try band.chain.guides[musician]
   band.squares[musician].offset_from(band.squares[guide])
@@ -146,8 +193,22 @@ fn Band.find_steppers(self, commanded: Size, direction: Direction) -> List<Bool>
     if result[musician] { leads_to(@chain, musician, commanded) }
   }
 
+  claim holds_all_who_could_step(self, result, commanded, direction)
+
   var is_stepping = List.filled_by(@size(), musician => @chain.is_in_branch(musician, commanded))
+  prove every group: List<Bool> {
+    every musician in 0..@size() {
+      if could_step_together(self, group, commanded, direction) and group[musician] {
+        leads_to(@chain, musician, commanded)
+      }
+    }
+  } by {
+    steppers_are_in_branch(self, group, commanded, direction, musician)
+  }
+
   loop {
+    decreases is_stepping.count_of(true)
+    invariant holds_all_who_could_step(self, is_stepping, commanded, direction)
     invariant every musician in 0..@size() {
       if is_stepping[musician] {
         leads_to(@chain, musician, commanded)
@@ -158,6 +219,21 @@ fn Band.find_steppers(self, commanded: Size, direction: Direction) -> List<Bool>
 
     stuck = @first_stuck(commanded, direction, is_stepping) else return is_stepping
     is_stepping[stuck] = false
+  }
+}
+
+spec fn holds_all_who_could_step(
+  band: Band,
+  is_stepping: [Bool],
+  commanded: Size,
+  direction: Direction,
+) -> Bool {
+  is_stepping.size == band.size() and every group: List<Bool> {
+    if could_step_together(band, group, commanded, direction) {
+      every musician in 0..band.size() {
+        if group[musician] { is_stepping[musician] }
+      }
+    }
   }
 }
 

@@ -39,6 +39,13 @@ pub spec fn leads_to(chain: Chain, musician: Size, head: Size) -> Bool {
   musician == head or (chain.guides[musician] is some(guide) and leads_to(chain, guide, head))
 }
 
+// A number that falls from each musician to her guide, for proofs that work their way up the chain.
+pub spec fn depth_of(chain: Chain, musician: Size) -> Int {
+  require musician < chain.guides.size
+
+  chain.ranks[musician].below_leader
+}
+
 pub fn Chain.is_in_branch(self, musician: Size, head: Size) -> Bool {
   require musician < @guides.size
   claim result == leads_to(self, musician, head)
