@@ -21,11 +21,7 @@ pub fn adopt_nearest(edit band: Band, musician: Size) {
     other == musician or band.chain.guides[other] == guide
   }
 
-  claim if any candidate in 0..before.size() { may_follow(before, musician, candidate) } {
-    band.chain.guides[musician] is some(guide) and is_nearest(before, musician, guide)
-  } else {
-    band.chain.guides[musician] == before.chain.guides[musician]
-  }
+  claim is_her_choice(before, musician, band.chain.guides[musician])
 
   guide = nearest_eligible(band, musician) else return
   band.assign_guide(musician, guide)
@@ -63,6 +59,15 @@ fn nearest_eligible(band: Band, musician: Size) -> Size? {
   }
 
   nearest
+}
+
+// The guide that she's left with, if she chooses while the band stands like this.
+pub spec fn is_her_choice(band: Band, musician: Size, choice: Size?) -> Bool {
+  if any candidate in 0..band.size() { may_follow(band, musician, candidate) } {
+    choice is some(guide) and is_nearest(band, musician, guide)
+  } else {
+    choice == band.chain.guides[musician]
+  }
 }
 
 spec fn may_follow(band: Band, musician: Size, candidate: Size) -> Bool {

@@ -51,51 +51,8 @@ pub fn Band.assign_guide(edit self, musician: Size, guide: Size) {
 // Tells `commanded` to take one step, and returns those who were blocked, in uniform order.
 pub fn Band.step(edit self, commanded: Size, direction: Direction) -> List<Halt> {
   require commanded < @size()
-  spec before = old self
-  claim @size() == before.size() and @field == before.field
-  claim @chain.guides == before.chain.guides
-  claim every halt in result { halt.musician < @size() }
-
-  // Only her branch moves, and by one square.
-  claim every musician, square in before.squares {
-    @squares[musician] == square
-      or (square.next(direction) == @squares[musician]
-        and leads_to(before.chain, musician, commanded))
-  }
-
-  // Unless they're blocked, she moves, and the others keep their offsets.
-  claim every musician in 0..@size() {
-    has_halted(result, musician)
-      or if musician == commanded {
-        @squares[musician] != before.squares[musician]
-      } else {
-        offset_from_guide(self, musician) == offset_from_guide(before, musician)
-      }
-  }
-
-  // Whoever is blocked stays where she is, and really has something in front of her.
-  claim every halt in result {
-    @squares[halt.musician] == before.squares[halt.musician]
-      and faces(self, halt.musician, direction, halt.blocker)
-  }
-
-  // The blocked are just those who tried to step and didn't, each listed once, in uniform order.
-  claim every musician in 0..@size() {
-    has_halted(result, musician)
-      == (has_tried(before, self, musician, commanded) and not has_moved(before, self, musician))
-  }
-
-  claim are_in_uniform_order(result)
-
-  // As many step as can, so a file that has room can't all stand and block one another.
-  claim every group: List<Bool> {
-    if could_step_together(before, group, commanded, direction) {
-      every musician in 0..@size() {
-        if group[musician] { has_moved(before, self, musician) }
-      }
-    }
-  }
-
+  claim is_step(old self, self, commanded, direction, result)
+  claim identical(@chain, old @chain)
   claim terminates
   claim never panics except ["deep recursion"]
 
@@ -111,6 +68,90 @@ pub fn Band.step(edit self, commanded: Size, direction: Direction) -> List<Halt>
   })
 
   halts
+}
+
+// The rules for who moves in one step, and who is blocked. They don't read the guides of `after`,
+// so they still hold once the blocked have chosen new ones.
+pub spec fn is_step(
+  before: Band,
+  after: Band,
+  commanded: Size,
+  direction: Direction,
+  halts: [Halt],
+) -> Bool {
+  after.size() == before.size()
+    and after.field == before.field
+    and only_her_branch_moves(before, after, commanded, direction)
+    and offsets_are_kept(before, after, commanded, halts)
+    and as_many_step_as_can(before, after, commanded, direction)
+    and blocked_tried_in_vain(before, after, commanded, halts)
+    and blocked_face_something(before, after, direction, halts)
+    and are_in_uniform_order(halts)
+}
+
+// Only the commanded musician's branch moves, and by one square.
+spec fn only_her_branch_moves(
+  before: Band,
+  after: Band,
+  commanded: Size,
+  direction: Direction,
+) -> Bool {
+  every musician, square in before.squares {
+    after.squares[musician] == square
+      or (square.next(direction) == after.squares[musician]
+        and leads_to(before.chain, musician, commanded))
+  }
+}
+
+// Unless they're blocked, she moves, and the others keep their offsets.
+spec fn offsets_are_kept(before: Band, after: Band, commanded: Size, halts: [Halt]) -> Bool {
+  every musician, square in before.squares {
+    has_halted(halts, musician)
+      or if musician == commanded {
+        has_moved(before, after, musician)
+      } else if before.chain.guides[musician] is some(guide) {
+        after.squares[musician].offset_from(after.squares[guide])
+          == square.offset_from(before.squares[guide])
+      }
+  }
+}
+
+// This is why a file that has room can't all stand still and block one another.
+spec fn as_many_step_as_can(
+  before: Band,
+  after: Band,
+  commanded: Size,
+  direction: Direction,
+) -> Bool {
+  every group: List<Bool> {
+    if could_step_together(before, group, commanded, direction) {
+      every musician in 0..before.size() {
+        if group[musician] { has_moved(before, after, musician) }
+      }
+    }
+  }
+}
+
+// The blocked are just those who tried to step and didn't.
+spec fn blocked_tried_in_vain(before: Band, after: Band, commanded: Size, halts: [Halt]) -> Bool {
+  every musician in 0..before.size() {
+    has_halted(halts, musician)
+      == (has_tried(before, after, musician, commanded) and not has_moved(before, after, musician))
+  }
+}
+
+// Whoever is blocked stays where she is, and really has that thing in front of her.
+spec fn blocked_face_something(
+  before: Band,
+  after: Band,
+  direction: Direction,
+  halts: [Halt],
+) -> Bool {
+  every halt in halts {
+    halt.musician < before.size()
+      and not has_moved(before, after, halt.musician)
+      and faces(after, halt.musician, direction, halt.blocker)
+  }
 }
 
 pub spec fn has_halted(halts: [Halt], musician: Size) -> Bool {

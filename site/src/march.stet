@@ -1,6 +1,6 @@
 // A command, and how the band carries it out a beat at a time.
-import ./adoption { adopt_nearest }
-import ./band { Band, Halt, has_halted, offset_from_guide }
+import ./adoption { adopt_nearest, is_her_choice }
+import ./band { Band, Halt, has_halted, is_step, offset_from_guide }
 import ./grid { Direction, column_count }
 
 // No line on the field is longer than a row.
@@ -16,6 +16,7 @@ pub data Beat { band: Band, halts: List<Halt> }
 pub fn take_beat(edit band: Band, commanded: Size, direction: Direction) -> List<Halt> {
   require commanded < band.size()
   claim band.size() == old band.size()
+  claim is_beat(old band, band, commanded, direction, result)
 
   // Nobody breaks formation without being told to, or being blocked.
   claim every musician in 0..band.size() {
@@ -26,9 +27,55 @@ pub fn take_beat(edit band: Band, commanded: Size, direction: Direction) -> List
   }
 
   halts = band.step(commanded, direction)
-  for halt in halts { adopt_nearest(edit band, halt.musician) }
+  spec stepped = band
+  for done, halt in halts {
+    invariant band.squares == stepped.squares and band.field == stepped.field
+    invariant every musician in 0..band.size() {
+      has_halted(halts[..done], musician)
+        or band.chain.guides[musician] == stepped.chain.guides[musician]
+    }
+
+    invariant every i in 0..done { chose_in_turn(old band, band, halts[i].musician) }
+
+    spec turn = band
+    adopt_nearest(edit band, halt.musician)
+    prove is_her_turn(turn, old band, band, halt.musician)
+  }
 
   halts
+}
+
+// The rules for one beat: a step, after which the blocked choose guides, and nobody else does.
+spec fn is_beat(
+  before: Band,
+  after: Band,
+  commanded: Size,
+  direction: Direction,
+  halts: [Halt],
+) -> Bool {
+  is_step(before, after, commanded, direction, halts) and every musician in 0..before.size() {
+    if has_halted(halts, musician) {
+      chose_in_turn(before, after, musician)
+    } else {
+      after.chain.guides[musician] == before.chain.guides[musician]
+    }
+  }
+}
+
+spec fn chose_in_turn(before: Band, after: Band, musician: Size) -> Bool {
+  any turn: Band {
+    is_her_turn(turn, before, after, musician)
+      and is_her_choice(turn, musician, after.chain.guides[musician])
+  }
+}
+
+// When her turn comes, everyone has stepped, but only those with lower numbers have chosen.
+spec fn is_her_turn(turn: Band, before: Band, after: Band, musician: Size) -> Bool {
+  turn.squares == after.squares
+    and turn.field == after.field
+    and every other, guide in turn.chain.guides {
+      guide == if other < musician { after.chain.guides[other] } else { before.chain.guides[other] }
+    }
 }
 
 pub fn was_blocked(halts: [Halt], musician: Size) -> Bool {
