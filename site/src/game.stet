@@ -1,7 +1,7 @@
 // One attempt at a puzzle: a band, a falling ball, and the commands that have been given so far.
 import ./band { Band }
 import ./grid { Square }
-import ./march { Beat, Command }
+import ./march { Beat, Command, is_march }
 
 pub type Outcome = in_play | caught | dropped
 
@@ -49,6 +49,8 @@ pub fn Game.give(edit self, command: Command) -> List<Beat>? {
     some(beats) => @commands == old @commands + [command] and beats.last()?.band == @band
     none => identical(self, old self)
   }
+
+  claim if result is some(beats) { is_march(old @band, command, beats) }
 
   if not @can_command(command.musician) { return none }
   beats = march.march(@band, command)

@@ -88,14 +88,39 @@ pub fn march(start: Band, command: Command) -> List<Beat> {
   claim 1 <= result.size <= command.steps
   claim every beat in result { beat.band.size() == start.size() }
 
+  claim is_march(start, command, result)
+
   var band = start, beats = List<Beat>()
-  for _ in 0..command.steps {
+  for done in 0..command.steps {
+    invariant beats.size == done and identical(band, band_after(start, beats, done))
+    invariant every beat in beats { not has_halted(beat.halts, command.musician) }
+    invariant are_beats_of(start, command, beats)
+
     halts = take_beat(edit band, command.musician, command.direction)
     beats.push(Beat { band, halts })
     if was_blocked(halts, command.musician) { break }
   }
 
   beats
+}
+
+// The rules for a whole command: a beat for each of its steps, up to the first that blocks her.
+pub spec fn is_march(start: Band, command: Command, beats: [Beat]) -> Bool {
+  1 <= beats.size <= command.steps
+    and are_beats_of(start, command, beats)
+    and (beats.size == command.steps or has_halted(beats[beats.size - 1].halts, command.musician))
+    and every i in 0..beats.size - 1 { not has_halted(beats[i].halts, command.musician) }
+}
+
+// Each beat is of the command's musician and direction, and begins where the last one ended.
+spec fn are_beats_of(start: Band, command: Command, beats: [Beat]) -> Bool {
+  every i, beat in beats {
+    is_beat(band_after(start, beats, i), beat.band, command.musician, command.direction, beat.halts)
+  }
+}
+
+spec fn band_after(start: Band, beats: [Beat], count: Int) -> Band {
+  if count == 0 { start } else { beats[count - 1].band }
 }
 
 // The commands that this musician could usefully be given, each with the band that it leads to. One
