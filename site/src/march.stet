@@ -119,7 +119,7 @@ spec fn are_beats_of(start: Band, command: Command, beats: [Beat]) -> Bool {
   }
 }
 
-spec fn band_after(start: Band, beats: [Beat], count: Int) -> Band {
+pub spec fn band_after(start: Band, beats: [Beat], count: Int) -> Band {
   if count == 0 { start } else { beats[count - 1].band }
 }
 
