@@ -11,7 +11,9 @@ pub type Band {
   claim @squares.size == @chain.guides.size
   // No two musicians share a square, and nobody stands on a fence or a mascot.
   claim are_distinct(@squares)
-  claim every square in @squares { @field.is_open(square) }
+  claim every square in @squares {
+    not @field.fences.has(square) and not @field.mascots.has(square)
+  }
 
 pub type Blocker = obstacle(Obstacle) | bandmate(Size)
 
@@ -26,6 +28,14 @@ spec fn are_distinct(squares: [Square]) -> Bool {
 
 // Returns none unless each musician has an open square to herself.
 pub fn Band.of(take field: Field, take squares: List<Square>, take chain: Chain) -> Band? {
+  claim (result is not none)
+    == (squares.size == chain.guides.size
+      and are_distinct(squares)
+      and every square in squares { field.is_open(square) })
+  claim if result is some(band) {
+    band.field == field and band.squares == squares and identical(band.chain, chain)
+  }
+
   if squares.size != chain.guides.size { return none }
   for musician, square in squares {
     if not field.is_open(square) or squares[..musician].has(square) { return none }

@@ -12,6 +12,8 @@ pub fn Field.is_open(self, square: Square) -> Bool {
 // What would stop a step from this square. A fence runs all the way round the field.
 pub fn Field.obstacle_ahead(self, square: Square, direction: Direction) -> Obstacle? {
   claim (result is none) == (square.next(direction) is some(open) and @is_open(open))
+  claim (result == some(Obstacle.mascot))
+    == (square.next(direction) is some(taken) and @mascots.has(taken) and not @fences.has(taken))
 
   ahead = square.next(direction) else return :fence
   if @fences.has(ahead) { return :fence }

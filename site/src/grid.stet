@@ -22,6 +22,14 @@ pub fn square_at(column: Int, row: Int) -> Square? {
 }
 
 pub fn Square.next(self, direction: Direction) -> Square? {
+  // Only the edge of the grid has no square beyond it.
+  claim (result is none) == match direction {
+    :up => @row == 0
+    :down => @row == row_count - 1
+    :left => @column == 0
+    :right => @column == column_count - 1
+  }
+
   square_at(@column + direction.across, @row + direction.downward)
 }
 
@@ -32,6 +40,10 @@ pub fn Square.offset_from(self, other: Square) -> (Int, Int) {
 
 // The square of the straight-line distance, which keeps ties exact.
 pub fn Square.distance_squared(self, other: Square) -> Int {
+  spec wide = @column - other.column
+  spec high = @row - other.row
+  claim result == wide * wide + high * high
+
   (across, downward) = @offset_from(other)
   across * across + downward * downward
 }

@@ -18,20 +18,23 @@ test "a line that touches a corner doesn't pass through the square" {
   expect not at(3, 3).is_between(at(0, 0), at(2, 2))
 }
 
-test "a square is between two others if a walk along their line enters it" (a: Square, b: Square) {
-  if a == b { return }
+// Lengths are in thousandths of a square, so the walk is exact.
+fn entered_on_walk(a: Square, b: Square) -> Set<Square> {
+  var entered = Set<Square>()
+  for part in 0..=1000 {
+    x = a.column * (1000 - part) + b.column * part + 500
+    y = a.row * (1000 - part) + b.row * part + 500
+    if x % 1000 != 0 and y % 1000 != 0 { entered.add(at(x / 1000, y / 1000)) }
+  }
 
-  // Lengths are in thousandths of a square, so the walk is exact.
-  for column in 0..column_count {
-    for row in 0..row_count {
-      var is_entered = false
-      for part in 0..=1000 {
-        x = a.column * (1000 - part) + b.column * part
-        y = a.row * (1000 - part) + b.row * part
-        if (x - column * 1000).abs() < 500 and (y - row * 1000).abs() < 500 { is_entered = true }
-      }
+  entered
+}
 
-      expect at(column, row).is_between(a, b) == is_entered
-    }
+test "a square is between any two others if a walk along their line enters it" {
+  squares = List.filled_by(column_count * row_count, i => at(i % column_count, i / column_count))
+  a = squares[each(0..squares.size)]
+  for b in squares {
+    if a == b { continue }
+    expect Set.of(squares.filter(square => square.is_between(a, b))) == entered_on_walk(a, b)
   }
 }

@@ -87,8 +87,9 @@ pub fn march(start: Band, command: Command) -> List<Beat> {
   require command.musician < start.size()
   claim 1 <= result.size <= command.steps
   claim every beat in result { beat.band.size() == start.size() }
-
   claim is_march(start, command, result)
+  claim terminates
+  claim never panics except ["deep recursion"]
 
   var band = start, beats = List<Beat>()
   for done in 0..command.steps {
