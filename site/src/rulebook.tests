@@ -1,30 +1,18 @@
-// Compares the band with a slow, plain reading of the rules, on crowded fields.
-import random
+// Compares the band with a slow, plain reading of the rules.
 import ./band { Band }
-import ./chain { Chain }
 import ./field { Field }
-import ./grid { Direction, Square }
-import ./march
+import ./grid { Direction, Square, column_count }
+import ./helpers { random_band }
+import ./innings { puzzles }
+import ./march { Command, Steps }
 
-const band_size = 6
-
-type Member = Size where it < band_size
+// The number picks a musician, going round the band.
+type Order = (u8, Direction, Steps)
 
 data Model { field: Field, squares: List<Square>, guides: List<Size?> }
 
-// Everything starts in one corner of the field, so that collisions and ties are common.
-fn crowded_band(seed: u32) -> Band {
-  var rng = random.new(seed)
-  var squares = List.filled_by(20, i => Square { column: i % 5, row: i / 5 })
-  rng.shuffle(edit squares)
-  var chain = Chain(band_size)
-  for _ in 0..12 {
-    (musician, guide) = (rng.below(band_size), rng.below(band_size))
-    if not chain.is_in_branch(guide, musician) { chain.assign(musician, guide) }
-  }
-
-  field = Field { fences: squares[6..8], mascots: squares[8..10] }
-  Band.of(field, squares[..band_size], chain) else panic("the squares are all different")
+fn model_of(band: Band) -> Model {
+  Model { field: band.field, squares: band.squares, guides: band.chain.guides }
 }
 
 fn Model.follows(self, musician: Size, head: Size) -> Bool {
@@ -36,31 +24,33 @@ fn is_in(group: Int, musician: Size) -> Bool { (group >> musician) % 2 == 1 }
 // Where everyone would stand if just this group stepped, or none if the rules forbid that.
 fn Model.moved(self, group: Int, commanded: Size, direction: Direction) -> List<Square>? {
   var squares = copy @squares
-  for musician in 0..band_size {
+  for musician in 0..@squares.size {
     if not is_in(group, musician) { continue }
     if musician != commanded and not is_in(group, try @guides[musician]) { return none }
     squares[musician] = try squares[musician].next(direction)
   }
 
-  if Set.of(squares + @field.fences + @field.mascots).size == band_size + 4 {
-    squares
-  } else {
-    none
-  }
+  taken = squares + @field.fences + @field.mascots
+  if Set.of(taken).size == taken.size { squares } else { none }
 }
 
-// Tries every group of musicians, and moves the largest that can go.
-fn Model.beat(edit self, commanded: Size, direction: Direction) {
+// Tries every group of musicians, and moves the largest that can go. Returns the blocked.
+fn Model.beat(edit self, commanded: Size, direction: Direction) -> List<Size> {
   groups = List
-    .filled_by(1 << band_size, group => group)
+    .filled_by(1 << @squares.size, group => group)
     .filter(group => @moved(group, commanded, direction) is not none)
   largest = groups.max() else panic("standing still is always allowed")
   @squares = @moved(largest, commanded, direction) else panic("it was allowed")
 
-  for musician in 0..band_size {
+  var blocked = List<Size>()
+  for musician in 0..@squares.size {
     tried = musician == commanded or (@guides[musician] is some(guide) and is_in(largest, guide))
-    if tried and not is_in(largest, musician) { @adopt(musician) }
+    if tried and not is_in(largest, musician) { blocked.push(musician) }
   }
+
+  for musician in blocked { @adopt(musician) }
+
+  blocked
 }
 
 fn Model.adopt(edit self, musician: Size) {
@@ -75,23 +65,69 @@ fn Model.adopt(edit self, musician: Size) {
   if choices.min() is some((_, guide)) { @guides[musician] = guide }
 }
 
-test "every beat goes by the rulebook" (seed: u32, orders: List<(Member, Direction)>) {
-  var band = crowded_band(seed)
-  var model = Model { field: band.field, squares: band.squares, guides: band.chain.guides }
-  for (commanded, direction) in orders {
-    _ = march.take_beat(edit band, commanded, direction)
-    model.beat(commanded, direction)
-    expect band.squares == model.squares
-    expect band.chain.guides == model.guides
+// How things stand after each beat, and who was blocked in it.
+fn Model.march(self, command: Command) -> List<(Model, List<Size>)> {
+  var model = self, beats = List<(Model, List<Size>)>()
+  while beats.size < command.steps
+      and not beats.any(((_, blocked)) => blocked.has(command.musician)) {
+    blocked = model.beat(command.musician, command.direction)
+    beats.push((model, blocked))
+  }
+
+  beats
+}
+
+fn compare_marches(start: Band, orders: [Order]) {
+  var band = copy start
+  for (number, direction, steps) in orders {
+    command = Command { musician: Int(number) % band.size(), direction, steps }
+    beats = march.march(band, command)
+    expect beats.map(beat => (model_of(beat.band), beat.halts.map(halt => halt.musician)))
+      == model_of(band).march(command)
+    band = beats[beats.size - 1].band
   }
 }
 
-test "an option leads where its command does" (seed: u32, musician: Member) {
-  band = crowded_band(seed)
-  for (command, promised) in march.options(band, musician) {
-    beats = march.march(band, command)
-    expect beats.size == command.steps
-    expect beats[beats.size - 1].band.squares == promised.squares
-    expect beats[beats.size - 1].band.chain.guides == promised.chain.guides
+test "every beat goes by the rulebook, in bands of one to nine" (seed: u32, orders: List<Order>) {
+  set_time_limit(120s)
+  for size in 1..=9 { compare_marches(random_band(seed, size), orders) }
+}
+
+test "every beat goes by the rulebook, in each puzzle" (orders: List<Order>) {
+  set_time_limit(120s)
+  for puzzle in puzzles { compare_marches(puzzle.start().band, orders) }
+}
+
+test "each puzzle's answer goes by the rulebook" {
+  puzzle = puzzles[each(0..puzzles.size)]
+  orders = puzzle.answer.map(((number, direction, steps)) => (u8(number - 1), direction, steps))
+  compare_marches(puzzle.start().band, orders)
+}
+
+// Each march that she can finish, and each whose last step blocks her and changes her guide.
+fn Model.options(self, musician: Size) -> List<(Command, Model)> {
+  var found = List<(Command, Model)>()
+  for direction in Direction.all {
+    for done, (after, blocked) in @march(Command { musician, direction, steps: column_count }) {
+      if blocked.has(musician) and after.guides[musician] == @guides[musician] { continue }
+      found.push((Command { musician, direction, steps: done + 1 }, after))
+    }
+  }
+
+  found
+}
+
+test "the options are the rulebook's, and each leads where its command does" (
+  seed: u32,
+  number: u8,
+) {
+  for size in 1..=9 {
+    (band, musician) = (random_band(seed, size), Int(number) % size)
+    options = march.options(band, musician).map(((command, after)) => (command, model_of(after)))
+    expect options == model_of(band).options(musician)
+    for (command, promised) in options {
+      beats = march.march(band, command)
+      expect beats.size == command.steps and model_of(beats[beats.size - 1].band) == promised
+    }
   }
 }
