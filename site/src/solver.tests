@@ -1,5 +1,5 @@
-import ./grid { Square }
-import ./helpers { band_of }
+import ./grid { Direction, Square, column_count, row_count }
+import ./helpers { band_of, random_band }
 
 fn sample(allowance: Size) -> Game {
   Game(band_of("1 2 3", "3>2"), 2, Square { column: 5, row: 2 }, allowance)
@@ -16,4 +16,33 @@ test "the search finds a shortest way, and it works" {
 test "the search stays within its limit, and within the commands that are left" {
   expect shortest(sample(4), 1) is none
   expect shortest(sample(1), 4) is none
+}
+
+// Where every command leads, whether or not the page would offer it.
+fn successors(band: Band, tuba: Size) -> List<Band> {
+  var found = List<Band>()
+  for musician in 0..band.size() {
+    if musician == tuba { continue }
+    for direction in Direction.all {
+      beats = march.march(band, Command { musician, direction, steps: column_count })
+      found += beats.map(beat => beat.band)
+    }
+  }
+
+  found
+}
+
+// The tests of par rest on this, since a search that missed an answer would pass them.
+test "the search's shortcuts lose no catch of one or two commands" (seed: u32, number: u8) {
+  set_time_limit(120s)
+  band = random_band(seed, 4)
+  tuba = Int(number) % band.size()
+  once = successors(band, tuba)
+  twice = once.flat_map(next => successors(next, tuba))
+  for i in 0..column_count * row_count {
+    mark = Square { column: i % column_count, row: i / column_count }
+    if mark == band.squares[tuba] { continue }
+    fewest = [once, twice].find_where(bands => bands.any(after => after.squares[tuba] == mark))
+    expect shortest(Game(band, tuba, mark, 2), 2).map(way => way.size) == fewest.map(at => at + 1)
+  }
 }
