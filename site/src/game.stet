@@ -46,15 +46,28 @@ pub fn Game.give(edit self, command: Command) -> List<Beat>? {
       or command.musician >= old @band.size())
   claim @tuba == old @tuba and @mark == old @mark and @allowance == old @allowance
   claim match result {
-    some(beats) => @commands == old @commands + [command] and beats.last()?.band == @band
+    some(beats) =>
+      @commands == old @commands + [command] and identical(beats[beats.size - 1].band, @band)
     none => identical(self, old self)
   }
 
   claim if result is some(beats) { is_march(old @band, command, beats) }
+  claim if result is not none { is_one_command_on(old self, self) }
 
   if not @can_command(command.musician) { return none }
   beats = march.march(@band, command)
   @band = beats[beats.size - 1].band
   @commands.push(command)
   beats
+}
+
+// Whether `after` is `before` with one more command, given in time and carried out by the rules.
+pub spec fn is_one_command_on(before: Game, after: Game) -> Bool {
+  before.outcome() == :in_play
+    and (after.tuba, after.mark, after.allowance) == (before.tuba, before.mark, before.allowance)
+    and after.commands.last() is some(command)
+    and after.commands == before.commands + [command]
+    and any beats: List<Beat> {
+      is_march(before.band, command, beats) and identical(beats[beats.size - 1].band, after.band)
+    }
 }

@@ -15,7 +15,8 @@ pub fn random_band(seed: u32, size: Size) -> Band {
   var rng = random.new(seed)
   (width, height) = (4 + rng.below(column_count - 3), 4 + rng.below(row_count - 3))
   (left, top) = (rng.below(column_count - width + 1), rng.below(row_count - height + 1))
-  var squares = List.filled_by(width * height, i => Square { column: left + i % width, row: top + i / width })
+  var squares =
+    List.filled_by(width * height, i => Square { column: left + i % width, row: top + i / width })
   rng.shuffle(edit squares)
   var chain = Chain(size)
   for _ in 0..2 * size {

@@ -21,6 +21,8 @@ pub data Puzzle {
 pub fn Puzzle.par(self) -> Size { @answer.size }
 
 pub fn Puzzle.start(self) -> Game {
+  claim result.commands.is_empty() and result.allowance == @par() + 1
+
   band = sketch.read_band(@picture, @guides) else panic("a puzzle's band breaks a rule")
   [mark] = sketch.find_all(@picture, "*") else panic("a puzzle needs one mark")
   Game(band, @tuba_number - 1, mark, @par() + spare_commands)

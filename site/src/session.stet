@@ -1,16 +1,14 @@
 // The game that's being played, and the command that the player is thinking about.
-import extra/undo
 import ./forecast { Forecast }
 import ./game { Game, Outcome }
 import ./hint
 import ./innings
 import ./march { Command }
 import ./parade
+import ./play { Play }
 import ./scores
 
-pub var inning: Size = scores.card.next_uncaught(innings.puzzles, 0) else 0
-pub var game: Game = innings.puzzles[@inning].start()
-var history = undo.History<Game>.new()
+var play = Play(scores.card.next_uncaught(innings.puzzles, 0) else 0)
 
 pub var selected: Size? = none
 
@@ -23,12 +21,14 @@ pub var glance: Command? = none
 pub var report: Forecast? = none
 pub var is_stumped = false
 
-pub live puzzle = innings.puzzles[@inning]
+pub live inning: Size = @play.inning
+pub live game: Game = @play.game
+pub live puzzle = @play.puzzle()
 
 // The ball doesn't land until the band has been seen to finish its march.
 pub live outcome: Outcome = if parade.is_marching { :in_play } else { @game.outcome() }
 pub live next_inning: Size? = scores.card.next_uncaught(innings.puzzles, @inning + 1)
-pub live can_undo = @history.can_undo()
+pub live can_undo = @play.can_undo()
 
 // The commands that the selected musician can be given.
 pub live offered: List<Command> = match @selected {
@@ -68,10 +68,8 @@ pub fn confirm() {
 }
 
 fn give(take forecast: Forecast) {
-  before = copy @game
-  beats = @game.give(forecast.command) else return
-  parade.perform(before.band, beats, forecast.command.direction, @game.outcome())
-  @history.record(before)
+  beats = @play.give(forecast.command) else return
+  parade.perform(forecast.before, beats, forecast.command.direction, @game.outcome())
   deselect()
   @report = forecast
   if @game.outcome() == :caught { scores.record(@puzzle.title, @game.commands.size) }
@@ -93,18 +91,17 @@ pub fn ask_for_hint() {
 pub fn undo_command() {
   parade.cut_short()
   deselect()
-  @history.undo(edit @game)
+  @play.undo()
 }
 
-pub fn start_over() {
-  parade.cut_short()
-  deselect()
-  @history.clear()
-  @game = @puzzle.start()
-}
+pub fn start_over() { begin(@inning) }
 
 pub fn go_to(next: Size) {
-  if next == @inning { return }
-  @inning = next
-  start_over()
+  if next != @inning { begin(next) }
+}
+
+fn begin(next: Size) {
+  parade.cut_short()
+  deselect()
+  @play = Play(next)
 }
