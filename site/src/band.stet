@@ -185,7 +185,7 @@ spec fn has_tried(before: Band, after: Band, musician: Size, commanded: Size) ->
 
 // Each of the group is commanded or has her guide in it, and faces an open square that's free or
 // being left.
-spec fn could_step_together(
+pub spec fn could_step_together(
   band: Band,
   group: [Bool],
   commanded: Size,

@@ -46,7 +46,7 @@ pub fn take_beat(edit band: Band, commanded: Size, direction: Direction) -> List
 }
 
 // The rules for one beat: a step, after which the blocked choose guides, and nobody else does.
-spec fn is_beat(
+pub spec fn is_beat(
   before: Band,
   after: Band,
   commanded: Size,
@@ -70,7 +70,7 @@ spec fn chose_in_turn(before: Band, after: Band, musician: Size) -> Bool {
 }
 
 // When her turn comes, everyone has stepped, but only those with lower numbers have chosen.
-spec fn is_her_turn(turn: Band, before: Band, after: Band, musician: Size) -> Bool {
+pub spec fn is_her_turn(turn: Band, before: Band, after: Band, musician: Size) -> Bool {
   turn.squares == after.squares
     and turn.field == after.field
     and every other, guide in turn.chain.guides {
