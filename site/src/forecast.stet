@@ -1,16 +1,19 @@
 // What a command comes to, summed up for showing before it's given and after.
 import ./band { Band, Halt }
-import ./march { Command, was_blocked }
+import ./march { Command, marches_to, was_blocked }
 
-pub data Forecast {
-  command: Command,
-  before: Band,
-  after: Band,
+pub type Forecast {
+  pub readonly command: Command,
+  pub readonly before: Band,
+  pub readonly after: Band,
   // The latest halt of each musician who is blocked along the way.
-  halts: List<Halt>,
+  pub readonly halts: List<Halt>,
 }
+  claim marches_to(@before, @command, @after)
 
 pub fn Forecast.new(before: Band, command: Command) -> Forecast {
+  claim identical(result.before, before) and result.command == command
+
   beats = march.march(before, command)
   var halts = List<Halt>()
   for halt in beats.flat_map(beat => beat.halts) {

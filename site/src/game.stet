@@ -1,7 +1,7 @@
 // One attempt at a puzzle: a band, a falling ball, and the commands that have been given so far.
 import ./band { Band }
 import ./grid { Square }
-import ./march { Beat, Command, is_march }
+import ./march { Beat, Command, is_march, marches_to }
 
 pub type Outcome = in_play | caught | dropped
 
@@ -67,7 +67,5 @@ pub spec fn is_one_command_on(before: Game, after: Game) -> Bool {
     and (after.tuba, after.mark, after.allowance) == (before.tuba, before.mark, before.allowance)
     and after.commands.last() is some(command)
     and after.commands == before.commands + [command]
-    and any beats: List<Beat> {
-      is_march(before.band, command, beats) and identical(beats[beats.size - 1].band, after.band)
-    }
+    and marches_to(before.band, command, after.band)
 }

@@ -113,6 +113,12 @@ pub spec fn is_march(start: Band, command: Command, beats: [Beat]) -> Bool {
     and every i in 0..beats.size - 1 { not has_halted(beats[i].halts, command.musician) }
 }
 
+pub spec fn marches_to(start: Band, command: Command, end: Band) -> Bool {
+  any beats: List<Beat> {
+    is_march(start, command, beats) and identical(beats[beats.size - 1].band, end)
+  }
+}
+
 // Each beat is of the command's musician and direction, and begins where the last one ended.
 spec fn are_beats_of(start: Band, command: Command, beats: [Beat]) -> Bool {
   every i, beat in beats {
@@ -128,6 +134,7 @@ pub spec fn band_after(start: Band, beats: [Beat], count: Int) -> Band {
 // that ends by running her into something only counts if that gives her a different guide.
 pub fn options(start: Band, musician: Size) -> List<(Command, Band)> {
   require musician < start.size()
+  claim every option in result { option.0.musician == musician }
 
   var found = List<(Command, Band)>()
   for direction in Direction.all {

@@ -3,19 +3,27 @@
 import ./adoption { is_her_choice }
 import ./band { Band, Halt, could_step_together, has_halted, is_step }
 import ./chain { Chain, depth_of, leads_to }
-import ./march { Beat, Command, band_after, is_beat, is_her_turn, is_march }
+import ./march { Beat, Command, band_after, is_beat, is_her_turn, is_march, marches_to }
 
 // All that a player can see of two bands is the same. Their chains' ranks may differ.
 pub spec fn are_alike(a: Band, b: Band) -> Bool {
   a.field == b.field and a.squares == b.squares and a.chain.guides == b.chain.guides
 }
 
-pub proof fn marches_end_alike(start: Band, command: Command, a: [Beat], b: [Beat]) {
+pub proof fn marches_end_alike(start: Band, command: Command, end_a: Band, end_b: Band) {
   require command.musician < start.size()
-  require is_march(start, command, a) and is_march(start, command, b)
-  claim a.size == b.size and are_alike(a[a.size - 1].band, b[b.size - 1].band)
+  require marches_to(start, command, end_a) and marches_to(start, command, end_b)
+  claim are_alike(end_a, end_b)
 
-  marches_begin_alike(start, command, a, b, min(a.size, b.size))
+  prove every a: List<Beat> {
+    every b: List<Beat> {
+      if is_march(start, command, a) and is_march(start, command, b) {
+        are_alike(a[a.size - 1].band, b[b.size - 1].band)
+      }
+    }
+  } by {
+    marches_begin_alike(start, command, a, b, min(a.size, b.size))
+  }
 }
 
 proof fn marches_begin_alike(start: Band, command: Command, a: [Beat], b: [Beat], count: Int) {

@@ -1,7 +1,10 @@
-// The inning on show. The page keeps one of these in a var, so no handler can break its claims.
+// The inning on show, and the command that the player is thinking about. The page keeps one of
+// these in a var, so no handler can break its claims.
+import ./forecast { Forecast }
 import ./game { Game, is_one_command_on }
 import ./innings { puzzles }
 import ./march { Beat, Command }
+import ./one_outcome { are_alike, marches_end_alike }
 import ./puzzle { Puzzle }
 
 pub type Play {
@@ -9,6 +12,13 @@ pub type Play {
   pub readonly game: Game,
   // The game as it stood before each command, for Undo.
   earlier: List<Game>,
+  pub readonly selected: Size? = none,
+  // The commands that the selected musician can be given.
+  pub readonly choices: List<Forecast> = [],
+  // An aim stays until it's changed. A glance lasts while the pointer is on it, and shows in its
+  // place.
+  aim: Command? = none,
+  pub readonly glance: Command? = none,
 }
   claim @inning < puzzles.size
   // The game is the one that the inning began with, changed only by the commands that it counts.
@@ -18,6 +28,15 @@ pub type Play {
   }
   claim every i, before in @earlier { is_one_command_on(before, game_at(@earlier, @game, i + 1)) }
   claim @game.commands.size == @earlier.size
+  claim every method except [confirm, undo] {
+    identical(@game, old @game) and identical(@earlier, old @earlier)
+  }
+  // No choice is out of date, or one that the game would refuse.
+  claim every choice in @choices {
+    identical(choice.before, @game.band)
+      and @selected == choice.command.musician
+      and @game.can_command(choice.command.musician)
+  }
 
 spec fn game_at(earlier: [Game], latest: Game, commands: Int) -> Game {
   if commands < earlier.size { earlier[commands] } else { latest }
@@ -35,17 +54,55 @@ pub fn Play.new(inning: Size) -> Play {
 
 pub fn Play.puzzle(self) -> Puzzle { puzzles[@inning] }
 
-// Carries out a command, and returns its beats. Returns none if it's refused.
-pub fn Play.give(edit self, command: Command) -> List<Beat>? {
-  claim if result is none {
-    identical(self, old self)
-  } else {
-    identical(@earlier, old @earlier + [old @game])
+pub fn Play.select(edit self, musician: Size) {
+  @deselect()
+  @selected = musician
+  if not @game.can_command(musician) { return }
+  @choices =
+    march.options(@game.band, musician).map(((command, _)) => Forecast(@game.band, command))
+}
+
+pub fn Play.deselect(edit self) {
+  claim @selected is none
+
+  @selected = none
+  @choices = []
+  @aim_at(none)
+}
+
+pub fn Play.aim_at(edit self, command: Command?) {
+  @aim = command
+  @glance = none
+}
+
+pub fn Play.glance_at(edit self, command: Command?) { @glance = command }
+
+pub fn Play.previewed(self) -> Command? {
+  if @glance is none { @aim } else { @glance }
+}
+
+pub fn Play.preview(self) -> Forecast? {
+  command = try @previewed()
+  @choices.first_where(choice => choice.command == command)
+}
+
+// Gives the command that's being previewed, and returns its beats.
+pub fn Play.confirm(edit self) -> List<Beat>? {
+  claim (result is none) == (old @preview() is none)
+
+  // It does what its preview showed, and leaves the game as it was for Undo.
+  claim match old @preview() {
+    some(shown) => are_alike(@game.band, shown.after)
+      and @game.commands == old @game.commands + [shown.command]
+      and identical(@earlier, old @earlier + [old @game])
+    none => identical(self, old self)
   }
 
-  before = copy @game
-  beats = try @game.give(command)
-  @earlier.push(before)
+  forecast = try @preview()
+  @deselect()
+  @earlier.push(@game)
+  beats = try @game.give(forecast.command)
+  proof marches_end_alike(forecast.before, forecast.command, @game.band, forecast.after)
   beats
 }
 
@@ -63,5 +120,6 @@ pub fn Play.undo(edit self) {
     identical(@game, old @game)
   }
 
+  @deselect()
   if @earlier.pop() is some(before) { @game = before }
 }

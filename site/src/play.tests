@@ -13,7 +13,12 @@ test "after any commands and undos, the game is a replay of the commands that st
       match move {
         :give(musician, direction, steps) => {
           command = Command { musician, direction, steps }
-          if play.give(command) is not none { standing.push(command) }
+          play.select(musician)
+          play.aim_at(command)
+          is_offered = play.game.can_command(musician)
+            and march.options(play.game.band, musician).any(option => option.0 == command)
+          expect (play.confirm() is not none) == is_offered
+          if is_offered { standing.push(command) }
         }
         :undo => {
           play.undo()
@@ -28,4 +33,28 @@ test "after any commands and undos, the game is a replay of the commands that st
       expect play.game.band.chain.guides == replay.band.chain.guides
     }
   }
+}
+
+fn drummer(direction: Direction, steps: Steps) -> Command {
+  Command { musician: 2, direction, steps }
+}
+
+test "a glance is given in place of the aim, which comes back when the glance ends" {
+  var play = Play(0)
+  play.select(2)
+  play.aim_at(drummer(:right, 1))
+  play.glance_at(drummer(:down, 1))
+  has_left = each(false, true)
+  if has_left { play.glance_at(none) }
+  expect play.confirm() is not none
+  expect play.game.commands == [drummer(if has_left { :right } else { :down }, 1)]
+}
+
+test "an aim doesn't outlast an undo" {
+  var play = Play(0)
+  play.select(2)
+  play.aim_at(drummer(:right, 1))
+  play.undo()
+  play.select(2)
+  expect play.preview() is none and play.confirm() is none
 }

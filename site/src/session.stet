@@ -10,13 +10,6 @@ import ./scores
 
 var play = Play(scores.card.next_uncaught(innings.puzzles, 0) else 0)
 
-pub var selected: Size? = none
-
-// An aim stays until it's changed. A glance lasts while the pointer is on it, and shows in its
-// place.
-pub var aim: Command? = none
-pub var glance: Command? = none
-
 // What the latest command did, until the player turns to something else.
 pub var report: Forecast? = none
 pub var is_stumped = false
@@ -30,45 +23,34 @@ pub live outcome: Outcome = if parade.is_marching { :in_play } else { @game.outc
 pub live next_inning: Size? = scores.card.next_uncaught(innings.puzzles, @inning + 1)
 pub live can_undo = @play.can_undo()
 
-// The commands that the selected musician can be given.
-pub live offered: List<Command> = match @selected {
-  some(musician) if @game.can_command(musician) =>
-    march.options(@game.band, musician).map(((command, _)) => command)
-  else => []
-}
-
-pub live choices: List<Forecast> = @offered.map(command => Forecast(@game.band, command))
-pub live previewed: Command? = if @glance is none { @aim } else { @glance }
-pub live preview: Forecast? = @choices.first_where(choice => choice.command == @previewed)
+pub live selected: Size? = @play.selected
+pub live choices: List<Forecast> = @play.choices
+pub live offered: List<Command> = @choices.map(choice => choice.command)
+pub live glance: Command? = @play.glance
+pub live previewed: Command? = @play.previewed()
+pub live preview: Forecast? = @play.preview()
 
 pub fn select(musician: Size) {
   if @game.outcome() != :in_play or musician >= @game.band.size() { return }
   parade.cut_short()
   deselect()
-  @selected = musician
+  @play.select(musician)
 }
 
 pub fn deselect() {
-  @selected = none
-  aim_at(none)
+  @play.deselect()
   @report = none
   @is_stumped = false
 }
 
-pub fn aim_at(command: Command?) {
-  @aim = command
-  @glance = none
-}
+pub fn aim_at(command: Command?) { @play.aim_at(command) }
 
-pub fn glance_at(command: Command?) { @glance = command }
+pub fn glance_at(command: Command?) { @play.glance_at(command) }
 
 // Gives the command that's being previewed, if there is one.
 pub fn confirm() {
-  if @preview is some(forecast) { give(forecast) }
-}
-
-fn give(take forecast: Forecast) {
-  beats = @play.give(forecast.command) else return
+  forecast = @preview else return
+  beats = @play.confirm() else return
   parade.perform(forecast.before, beats, forecast.command.direction, @game.outcome())
   deselect()
   @report = forecast
