@@ -4,8 +4,18 @@ import ./dugout { Briefing, Commands }
 import ./keys
 import ./lineup { Lineup }
 import ./masthead { Masthead }
+import ./play { Play }
 import ./scoreboard { Scoreboard }
+import ./scorecard { Scorecard }
+import ./scores
 import ./stage { Stage }
+
+// A score is only recorded for the inning in which a command has just been given.
+claim before scores.record(scored) {
+  any Play.confirm(played) returned some(_) { identical(played, scored) }
+}
+
+claim never uses Scorecard.score except [scores.record]
 
 view Page() {
   <main class="dark" on.keydown={keys.press(event)}>

@@ -35,6 +35,27 @@ test "a dropped ball scores nothing, and offers another try" {
   expect tab.is_visible("2 commands left") and tab.count(css(".banner")) == 0
 }
 
+test "a catch is saved for its own inning alone, even if the player leaves during the march" {
+  tab = open_tab("/")
+  tab.click("Inning 2, not caught yet")
+  order(tab, 2, "up 1")
+  tab.click("Hint")
+  expect status(tab).ends_with("That's a catch!") and tab.stored(:local, "scorecard") is none
+  tab.click("March!")
+  tab.click("Inning 3, not caught yet")
+  wait(2s)
+  expect medals(tab) == "·★··········"
+  expect tab.stored(:local, "scorecard") == `{"fewest":{"Branch Out":2}}`
+}
+
+test "a command that was undone doesn't count in the score" {
+  tab = open_tab("/")
+  order(tab, 3, "right 1")
+  tab.click("Undo")
+  order(tab, 3, "right 3")
+  expect medals(tab) == "★···········"
+}
+
 test "the page comes back with its scores, at the first inning that isn't caught" {
   tab = open_tab("/")
   order(tab, 3, "right 3")

@@ -1,5 +1,7 @@
 // The player's best catch in each puzzle.
 import json { Json }
+import ./innings
+import ./play { Play }
 import ./puzzle { Puzzle }
 
 pub table Medal | mark: Str | words: Str {
@@ -12,7 +14,25 @@ pub table Medal | mark: Str | words: Str {
 pub data Scorecard { fewest: Map<Text, Int> = Map() }
 Scorecard is Json
 
-pub fn Scorecard.record(edit self, title: Str, commands: Int) {
+// Does nothing unless the ball has been caught.
+pub fn Scorecard.score(edit self, play: Play) {
+  spec game = play.game
+  spec title = innings.puzzles[play.inning].title
+  claim if game.band.squares[game.tuba] == game.mark {
+    @fewest.get(title) == min(game.commands.size, (old @fewest).get(title) else game.commands.size)
+  } else {
+    identical(self, old self)
+  }
+
+  // No other inning gains, loses or changes a score.
+  claim every other: Text {
+    other == title or @fewest.get(other) == (old @fewest).get(other)
+  }
+
+  if play.game.outcome() == :caught { @record(play.puzzle().title, play.game.commands.size) }
+}
+
+fn Scorecard.record(edit self, title: Str, commands: Int) {
   // A worse catch never replaces a better one.
   claim @fewest.get(title) == min(commands, (old @fewest).get(title) else commands)
   claim every other, best in old @fewest { other == title or @fewest.get(other) == best }

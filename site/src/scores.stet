@@ -1,6 +1,7 @@
 // Keeps the scorecard in the browser.
 import storage
 import ./innings { puzzles }
+import ./play { Play }
 import ./scorecard { Medal, Scorecard }
 
 live saved = storage.slot("scorecard", Scorecard {})
@@ -10,4 +11,4 @@ pub live medals: List<Medal> = puzzles.map(puzzle => @card.medal(puzzle))
 pub live catches = @medals.count(medal => medal != :unplayed)
 pub live stars = @medals.count(medal => medal == :at_par)
 
-pub fn record(title: Str, commands: Int) { @saved.change(it => it.record(title, commands)) }
+pub fn record(take play: Play) { @saved.change(it => it.score(play)) }

@@ -51,10 +51,10 @@ pub fn glance_at(command: Command?) { @play.glance_at(command) }
 pub fn confirm() {
   forecast = @preview else return
   beats = @play.confirm() else return
+  if @game.outcome() == :caught { scores.record(@play) }
   parade.perform(forecast.before, beats, forecast.command.direction, @game.outcome())
   deselect()
   @report = forecast
-  if @game.outcome() == :caught { scores.record(@puzzle.title, @game.commands.size) }
 }
 
 // Previews a command that leads to a catch.
