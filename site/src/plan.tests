@@ -1,4 +1,5 @@
 import test_tabs { css, open_blank_tab, open_tab }
+import ./innings { puzzles }
 import ./screen { arrow_end, drawn_links, drawn_places, place_of, select, status, watch }
 
 with test_tabs
@@ -29,6 +30,35 @@ test "a preview moves nobody, and shows just what the command then does" {
   watch(tab)
   expect drawn_places(tab) == [(5, 3), (3, 2), (0, 4), (1, 1), (0, 5)]
   expect status(tab) == told and tab.count(css(".ghost-mark")) == 0
+}
+
+test "in each inning, the band goes to its chalk marks, and Undo draws it as it was" {
+  set_time_limit(300s)
+  inning = each(0..puzzles.size)
+  tab = open_tab("/")
+  tab.set_reduced_motion(true)
+  tab.click("Inning {inning + 1}, not caught yet")
+  var earlier = List<(List<(Int, Int)>, Text)>()
+  for (number, direction, steps) in puzzles[inning].answer {
+    var places = drawn_places(tab)
+    earlier.push((places, drawn_links(tab)))
+    target = "No. {number}, {direction.name} {steps}"
+    select(tab, number)
+    tab.hover(target)
+    for uniform in tab.texts(css(".ghost-mark")).filter_map(text => text.to_int()) {
+      places[uniform - 1] = place_of(tab, "#ghost-{uniform}")
+    }
+
+    tab.click(target)
+    expect drawn_places(tab) == places
+  }
+
+  for before in earlier.reversed() {
+    tab.click("Undo")
+    expect (drawn_places(tab), drawn_links(tab)) == before
+  }
+
+  expect tab.is_disabled("Undo")
 }
 
 test "a change of guide is previewed as an arrow, which goes when the pointer leaves" {
