@@ -4,6 +4,7 @@ import ./dugout { Briefing, Commands }
 import ./keys
 import ./lineup { Lineup }
 import ./masthead { Masthead }
+import ./music
 import ./play { Play }
 import ./scoreboard { Scoreboard }
 import ./scorecard { Scorecard }
@@ -15,7 +16,9 @@ claim before scores.record(scored) {
   any Play.confirm(played) returned some(_) { identical(played, scored) }
 }
 
+// There's no other way to score, and the only other thing that's saved is the choice of sound.
 claim never uses Scorecard.score except [scores.record]
+claim never uses Storage.set except [scores.record, music.toggle]
 
 view Page() {
   <main class="dark" on.keydown={keys.press(event)}>
