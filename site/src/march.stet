@@ -94,6 +94,8 @@ pub fn march(start: Band, command: Command) -> List<Beat> {
   var band = start, beats = List<Beat>()
   for done in 0..command.steps {
     invariant beats.size == done and identical(band, band_after(start, beats, done))
+
+    // The loop only goes round again if she wasn't blocked.
     invariant every beat in beats { not has_halted(beat.halts, command.musician) }
     invariant are_beats_of(start, command, beats)
 

@@ -59,11 +59,9 @@ proof fn beats_end_alike(before_a: Band, before_b: Band, command: Command, a: Be
 
   movers_move_in_both(before_a, before_b, command, a, b)
   movers_move_in_both(before_b, before_a, command, b, a)
-  prove a.band.squares == b.band.squares
-  prove every musician in 0..a.band.size() {
-    has_halted(a.halts, musician) == has_halted(b.halts, musician)
-  }
 
+  // So both steps end on the same squares, and only the guides are left to compare.
+  prove a.band.squares == b.band.squares
   choices_agree(before_a, before_b, command, a, b, a.band.size())
 }
 
@@ -123,18 +121,4 @@ proof fn choice_is_forced(a: Band, b: Band, musician: Size, choice_a: Size?, cho
   require are_alike(a, b) and musician < a.size()
   require is_her_choice(a, musician, choice_a) and is_her_choice(b, musician, choice_b)
   claim choice_a == choice_b
-
-  prove every other in 0..a.size() {
-    leads_to(a.chain, other, musician) == leads_to(b.chain, other, musician)
-  } by {
-    branches_agree(a.chain, b.chain, other, musician)
-  }
-}
-
-proof fn branches_agree(a: Chain, b: Chain, musician: Size, head: Size) {
-  require a.guides == b.guides and musician < a.guides.size
-  claim leads_to(a, musician, head) == leads_to(b, musician, head)
-  decreases depth_of(a, musician)
-
-  if a.guides[musician] is some(guide) { branches_agree(a, b, guide, head) }
 }
