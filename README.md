@@ -30,21 +30,39 @@ Where the brief is silent, this page decides:
 - Par is the fewest commands that make the catch, and the ball stays up for one more. A catch at par earns a star, with or without hints.
 
 ## What's proved
-These hold for every band and field, whenever the call returns.
+These hold for every band and field, whenever the call returns. A march is also proved to end without a panic, given enough stack and memory.
+
+Always:
 - Everyone but the leader has exactly one guide. Following guides ends at the leader, and never circles (chain.stet).
 - No two musicians share a square, and nobody stands on a fence or a mascot (band.stet).
-- In a step, only the commanded musician's branch moves, and by one square. She moves unless she's blocked. Whoever is blocked stays put, and has something in front of her (band.stet).
-- Anyone else who isn't blocked keeps both her guide and her offset (march.stet).
-- A musician who chooses a guide gets the nearest eligible one, with ties to the lower number, and nobody else's guide changes (adoption.stet). The geometry that this uses, for distance and for what a mascot hides, is only tested.
+
+In each beat of a command:
+- Only the commanded musician's branch moves, and by one square. She moves unless she's blocked, and as many step as can (band.stet).
+- The blocked are just those who tried to step and didn't, and each has something in front of her (band.stet).
+- Each of them then takes the nearest eligible guide, with ties to the lower number, or keeps hers if there's none. They choose in uniform order (adoption.stet, march.stet). Which squares a mascot hides is only tested.
+- Nobody else's guide changes, and anyone who is neither blocked nor commanded keeps her offset (march.stet).
+
+Over a whole command:
+- It's one such beat for each of its steps, with its own musician and direction. It ends early just when she's blocked (march.stet).
+- She goes where she's sent, or as far as she can. Anyone else who is never blocked keeps her guide and her offset, and nobody outside the branch is touched (promises.stet).
+- These rules allow just one outcome, for squares and for guides (one_outcome.stet).
 - The tuba is never given a command, no command is taken once the ball is down, and a catch means that the tuba is on the mark (game.stet).
-- Recording a catch never worsens a best score (scorecard.stet).
+
+In the page's state:
+- The game on show is that inning's puzzle, changed only by the commands that it counts (play.stet). Reading the puzzle from its sketch is only tested.
+- Confirming gives the command that's previewed, and leaves everyone with the square and the guide that the preview has. With no preview, it does nothing (play.stet).
+- Undo gives back the game exactly as it was before the latest command, all the way to the inning's start (play.stet).
+- Scoring changes nothing unless the tuba is on the mark. It then keeps the lower of the commands used and the old best, under that inning's title alone (scorecard.stet).
+- The page only asks to score an inning in which it has just given a command. It writes to the browser's storage only then, and when the sound is switched (app.stet). This assumes that a page runs as Stet's experimental model says.
 
 ## What's only tested
-- That everyone who's blocked goes on to choose a guide, and that as many musicians step as can. rulebook.tests compares random beats on crowded fields with a slow, plain version of the rules.
-- That a command is the right number of steps.
-- That each puzzle can be won at par, and by exhaustive search, not in less.
+- What a mascot hides. grid.tests compares every pair of squares with a walk along their line.
+- Which commands are offered, and so can be previewed. rulebook.tests compares them, and each beat of random commands, with a slow, plain version of the rules, for one to nine musicians anywhere on the field. It compares the beats in each puzzle too.
+- That each puzzle can be won at par, and by exhaustive search, not in less. That search is compared with one that takes no shortcuts, for four musicians and up to two commands.
 - Hints. Once you've left the puzzle's own answer, a hint looks three commands ahead, so it can miss a way that takes four.
-- All that the page draws and says, its mouse, touch and keyboard controls, and saving.
+- That the mouse, touch and keyboard controls call the proved functions, through session.stet.
+- That every catch does get scored, that scores.stet saves and reads back just what scoring gives, the medals, and that no two puzzles share a title.
+- All that the page draws and says, including a preview's chalk marks and its list of who is blocked.
 
 No test listens to the sound.
 
@@ -54,12 +72,13 @@ It's all in site/src.
 | Part | Files |
 |-|-|
 | The rules | grid, field, chain, band, adoption, march, game |
+| What follows from them, as proofs | promises, one_outcome |
 | The puzzles | innings, puzzle, sketch, solver, hint, scorecard |
 | Working out what to show | forecast, commentary, aiming, pose, point, roster |
-| The page's state | session, parade, scores, keys, music |
+| The page's state | play, session, parade, scores, keys, music |
 | The picture | stage, scenery, obstacles, formation, figure, arrow, ball, plan, controls, fanfare |
 | The rest of the page | app, masthead, scoreboard, dugout, caption, lineup, help |
 
 To add a puzzle, sketch it in innings.stet with its answer. The tests check the answer and the par.
 
-The page uses Stet's look, icons, dialog, shortcuts, tooltips, undo and tree_view. It leaves out toasts, since its messages belong beside the field and have to stay until they're read, and sortable, since a drag here is a move on a grid and not a change of order.
+The page uses Stet's look, icons, dialog, shortcuts, tooltips and tree_view. It leaves out undo, since a claim can't read the steps that it keeps; toasts, since its messages belong beside the field and have to stay until they're read; and sortable, since a drag here is a move on a grid and not a change of order.
