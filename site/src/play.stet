@@ -82,6 +82,13 @@ pub fn Play.previewed(self) -> Command? {
 }
 
 pub fn Play.preview(self) -> Forecast? {
+  // It's of the command that the player is pointing at, whenever that's one of the choices.
+  spec wanted = if @glance is some(glance) { some(glance) } else { @aim }
+  claim match result {
+    some(shown) => wanted == shown.command
+    none => every choice in @choices { wanted != choice.command }
+  }
+
   command = try @previewed()
   @choices.first_where(choice => choice.command == command)
 }
