@@ -41,3 +41,15 @@ test "when there's no way left, the hint says to undo" with test_tabs {
   tab.click("Undo")
   expect status(tab).starts_with("Bring the tuba")
 }
+
+test "a hint finds a way that needs every command that's left" with test_tabs {
+  tab = open_tab("/")
+  tab.click("Inning 12, not caught yet")
+  order(tab, 1, "right 1")
+  for _ in 0..4 {
+    tab.click("Hint")
+    tab.click("March!")
+  }
+
+  expect tab.is_visible("0 commands left") and tab.is_visible("Inning 12, caught")
+}
