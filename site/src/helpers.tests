@@ -2,7 +2,9 @@ import random
 import ./band { Band }
 import ./chain { Chain }
 import ./field { Field }
-import ./grid { Square, column_count, row_count }
+import ./game { Game }
+import ./grid { Direction, Square, column_count, row_count }
+import ./march { Command }
 import ./sketch
 
 pub fn band_of(picture: Str, guides: Str = "") -> Band {
@@ -43,4 +45,37 @@ pub fn links(band: Band) -> Text {
   }
 
   found.join(" ")
+}
+
+// Where every command leads, whether or not the page would offer it.
+pub fn successors(band: Band, tuba: Size) -> List<Band> {
+  var found = List<Band>()
+  for musician in 0..band.size() {
+    if musician == tuba { continue }
+    for direction in Direction.all {
+      beats = march.march(band, Command { musician, direction, steps: column_count })
+      found += beats.map(beat => beat.band)
+    }
+  }
+
+  found
+}
+
+// Whether any commands at all make the catch, with at most `limit` of them. Unlike the solver, this
+// tries everything.
+pub fn can_catch(game: Game, limit: Size) -> Bool {
+  var bands: List<Band> = [game.band], seen = Set<(List<Square>, List<Size?>)>()
+  for used in 1..=limit {
+    var later = List<Band>()
+    for band in bands {
+      for next in successors(band, game.tuba) {
+        if next.squares[game.tuba] == game.mark { return true }
+        if used < limit and seen.add((next.squares, next.chain.guides)) { later.push(next) }
+      }
+    }
+
+    bands = later
+  }
+
+  false
 }

@@ -1,19 +1,24 @@
 import test_tabs { css, open_tab }
+import ./helpers { can_catch }
 import ./innings { puzzles }
 import ./screen { order, status }
 
-test "wherever a first command leads, hints that begin go on to a catch" {
-  set_time_limit(120s)
+test "after any first command, hints lead to a catch if anything does" {
+  set_time_limit(300s)
   puzzle = puzzles[each(0..puzzles.size)]
   start = puzzle.start()
-  for (first, _) in march.options(start.band, 0)[..2] {
-    var game = copy start
-    expect game.give(first) is not none
-    while next_command(game, puzzle.solution()) is some(command) {
-      expect game.give(command) is not none
-    }
+  for musician in 0..start.band.size() {
+    if musician == start.tuba { continue }
+    for (first, _) in march.options(start.band, musician) {
+      var game = copy start
+      expect game.give(first) is not none
+      while next_command(game, puzzle.solution()) is some(command) {
+        expect game.give(command) is not none
+      }
 
-    expect game.outcome() == :caught or game.commands == [first]
+      if game.outcome() == :caught { continue }
+      expect game.commands == [first] and not can_catch(game, game.commands_left())
+    }
   }
 }
 

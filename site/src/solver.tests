@@ -1,5 +1,5 @@
-import ./grid { Direction, Square, column_count, row_count }
-import ./helpers { band_of, random_band }
+import ./grid { Square, column_count, row_count }
+import ./helpers { band_of, random_band, successors }
 
 fn sample(allowance: Size) -> Game {
   Game(band_of("1 2 3", "3>2"), 2, Square { column: 5, row: 2 }, allowance)
@@ -16,20 +16,6 @@ test "the search finds a shortest way, and it works" {
 test "the search stays within its limit, and within the commands that are left" {
   expect shortest(sample(4), 1) is none
   expect shortest(sample(1), 4) is none
-}
-
-// Where every command leads, whether or not the page would offer it.
-fn successors(band: Band, tuba: Size) -> List<Band> {
-  var found = List<Band>()
-  for musician in 0..band.size() {
-    if musician == tuba { continue }
-    for direction in Direction.all {
-      beats = march.march(band, Command { musician, direction, steps: column_count })
-      found += beats.map(beat => beat.band)
-    }
-  }
-
-  found
 }
 
 // The tests of par rest on this, since a search that missed an answer would pass them.
