@@ -59,7 +59,7 @@ In the page's state:
 - What a mascot hides. grid.tests compares every pair of squares with a walk along their line.
 - Which commands are offered, and so can be previewed. rulebook.tests compares them, and each beat of random commands, with a slow, plain version of the rules, for one to nine musicians anywhere on the field. It compares the beats in each puzzle too.
 - That each puzzle can be won at par, and by exhaustive search, not in less. That search is compared with one that takes no shortcuts, for four musicians and up to two commands.
-- Hints. Once you've left the puzzle's own answer, a hint looks three commands ahead, so it can miss a way that takes four.
+- Hints. After every first command in every puzzle, they lead to a catch unless a search with no shortcuts finds none.
 - That the mouse, touch and keyboard controls call the proved functions, through session.stet.
 - That every catch does get scored, that scores.stet saves and reads back just what scoring gives, the medals, and that no two puzzles share a title.
 - All that the page draws and says, including a preview's chalk marks and its list of who is blocked.
@@ -79,6 +79,6 @@ It's all in site/src.
 | The picture | stage, scenery, obstacles, formation, figure, arrow, ball, plan, controls, fanfare |
 | The rest of the page | app, masthead, scoreboard, dugout, caption, lineup, help |
 
-To add a puzzle, sketch it in innings.stet with its answer. The tests check the answer and the par.
+To add a puzzle, sketch it in innings.stet with its answer. The tests check the answer and the par. A hint searches as many commands ahead as the par, so time it before you add a par above 4.
 
 The page uses Stet's look, icons, dialog, shortcuts, tooltips and tree_view. It leaves out undo, since a claim can't read the steps that it keeps; toasts, since its messages belong beside the field and have to stay until they're read; and sortable, since a drag here is a move on a grid and not a change of order.

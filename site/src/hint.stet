@@ -3,12 +3,9 @@ import ./game { Game }
 import ./march { Command }
 import ./solver
 
-// A search any deeper than this would hold up the page.
-const search_depth = 3
-
-// A command that leads to a catch. It's none if no way was found, though a longer one may exist.
+// A command that leads to a catch. It's none if the commands that are left can't make one.
 pub fn next_command(game: Game, solution: [Command]) -> Command? {
   given = game.commands.size
   if given < solution.size and game.commands == solution[..given] { return solution[given] }
-  (try solver.shortest(game, search_depth)).first()
+  (try solver.shortest(game, game.commands_left())).first()
 }
