@@ -1,5 +1,5 @@
-import test_tabs { BrowserTab, css, open_tab }
-import ./screen { status, watch }
+import test_tabs { BrowserTab, css, open_tab, wait }
+import ./screen { select, status, watch }
 
 with test_tabs
 
@@ -38,4 +38,13 @@ test "no keys can command the tuba, or a number that nobody wears" {
   tab = open_tab("/")
   press_all(tab, each("5 right enter", "9 right enter", "3 right escape enter"))
   expect tab.is_visible("2 commands left")
+}
+
+test "a hint isn't replaced by a dot that appears under the mouse" {
+  tab = open_tab("/")
+  select(tab, 3)
+  tab.hover("No. 3, down 2")
+  press_all(tab, "escape h")
+  wait(1s)
+  expect status(tab) == "No. 3 marches right 3. That's a catch!"
 }
