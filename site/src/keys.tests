@@ -1,4 +1,7 @@
 import test_tabs { BrowserTab, css, open_tab, wait }
+import ./commentary { describe_command }
+import ./innings { puzzles }
+import ./march
 import ./screen { select, status, watch }
 
 with test_tabs
@@ -47,4 +50,27 @@ test "a hint isn't replaced by a dot that appears under the mouse" {
   press_all(tab, "escape h")
   wait(1s)
   expect status(tab) == "No. 3 marches right 3. That's a catch!"
+}
+
+// What the caption says after each key, once the inning has been started again.
+fn told(tab: BrowserTab, keys: Str) -> List<Text> {
+  tab.press("r")
+  keys.words().list().map(key => {
+    tab.press(key)
+    status(tab)
+  })
+}
+
+test "keys do the same on whichever dot the mouse was left" {
+  set_time_limit(120s)
+  musician = each(0..4)
+  keys = "{musician + 1} right enter u h"
+  tab = open_tab("/")
+  tab.set_reduced_motion(true)
+  without_mouse = told(tab, keys)
+  for (command, _) in march.options(puzzles[0].start().band, musician) {
+    tab.press("{musician + 1}")
+    tab.hover(describe_command(command))
+    expect told(tab, keys) == without_mouse
+  }
 }
