@@ -88,7 +88,8 @@ view Target(choice: Forecast) {
     role="button"
     aria-label={describe_command(command)}
     transform="translate({at.x} {if is_shared { at.y + 36.0 } else { at.y }})"
-    on.pointerenter={if not event.touch { session.glance_at(choice.command) }}
+    // A pointerenter won't do, since it also comes when a dot appears under a mouse that's at rest.
+    on.pointermove={if not event.touch { session.glance_at(choice.command) }}
     on.pointerleave={if session.glance == choice.command { session.glance_at(none) }}
     on.click={
       if session.previewed == choice.command {
