@@ -1,5 +1,5 @@
 import test_tabs { BrowserTab, css, open_blank_tab, open_tab }
-import ./screen { drawn_places, handle, status, watch }
+import ./screen { drawn_places, handle, order, status, watch }
 
 with test_tabs
 
@@ -40,6 +40,27 @@ test "a drag is called off by Escape, or by picking someone else" {
   point_from_drummer(tab, 3.0, 0.0)
   tab.pointer_up()
   expect tab.is_visible("2 commands left")
+}
+
+test "a drag that was called off doesn't come back when she's picked again" {
+  tab = open_tab("/")
+  start_drag(tab)
+  tab.press("escape")
+  tab.press("h")
+  tab.pointer_up()
+  expect tab.is_visible("2 commands left")
+}
+
+test "a press on a musician once the ball is down doesn't turn into a drag later" {
+  tab = open_tab("/")
+  order(tab, 3, "right 3")
+  point_from_drummer(tab, 3.0, -0.4)
+  tab.pointer_down()
+  tab.pointer_up()
+  tab.click("Restart")
+  tab.click("Hint")
+  point_from_drummer(tab, 0.0, 0.4)
+  expect status(tab) == "No. 3 marches right 3. That's a catch!"
 }
 
 test "a touch that's interrupted gives no command, and the next one works" {
