@@ -63,6 +63,29 @@ test "a press on a musician once the ball is down doesn't turn into a drag later
   expect status(tab) == "No. 3 marches right 3. That's a catch!"
 }
 
+test "however a drag is ended, its pointer changes nothing afterward" {
+  ending = each("escape", "2", "3", "u", "r", "h", "enter")
+  tab = open_tab("/")
+  tab.set_reduced_motion(true)
+  size = tab.bounding_box(handle(3)).width
+  for pick in ["3", "h"] {
+    for is_still_down in [false, true] {
+      tab.press("r")
+      tab.point_at(handle(3), size / 2.0, 0.15 * size)
+      tab.pointer_down()
+      point_from_drummer(tab, 2.0, 0.0)
+      tab.press(ending)
+      if not is_still_down { tab.pointer_up() }
+      tab.press(pick)
+
+      before = (status(tab), tab.texts(css(".given")))
+      tab.point_at(handle(3), size / 2.0, 0.85 * size)
+      if is_still_down { tab.pointer_up() } else { tab.right_click(handle(3)) }
+      expect (status(tab), tab.texts(css(".given"))) == before
+    }
+  }
+}
+
 test "a touch that's interrupted gives no command, and the next one works" {
   tab = open_blank_tab()
   tab.add_touch_screen()
