@@ -3,6 +3,7 @@ import ./aiming
 import ./commentary { describe_command }
 import ./forecast { Forecast }
 import ./march { Command }
+import ./play { Grip }
 import ./point { Point, field_height, field_width, middle_of, square_size }
 import ./roster { instrument_of, name_of }
 import ./session
@@ -19,26 +20,20 @@ pub view Controls() {
   for choice in session.choices key describe_command(choice.command) { <Target choice={choice}/> }
 }
 
-// The pointer that's holding a musician, and where it took hold.
-data Grip { pointer: Int, x: F64, y: F64 }
-
 // A press selects a musician, and a drag from there gives her a command.
 view Handle(musician: Size) {
-  var grip: Grip? = none
-
   fn take_hold(event: PointerEvent) {
     if event.button != 0 { return }
-    session.select(musician)
-    @grip = Grip { pointer: event.id, x: event.x, y: event.y }
+    session.take_hold(musician, Grip { pointer: event.id, x: event.x, y: event.y })
   }
 
   fn is_held_by(event: PointerEvent) -> Bool {
-    @grip?.pointer == event.id and session.selected == musician
+    session.grip?.pointer == event.id and session.selected == musician
   }
 
   // The handle is one square in size, so it's the measure of the drag.
   fn drag(event: PointerEvent) {
-    start = @grip else return
+    start = session.grip else return
     if not is_held_by(event) { return }
     (across, downward) = ((event.x - start.x) / event.width, (event.y - start.y) / event.height)
     session.glance_at(aiming.pulled(session.offered, across, downward))
@@ -46,7 +41,7 @@ view Handle(musician: Size) {
 
   fn let_go(event: PointerEvent, is_canceled: Bool) {
     if not is_held_by(event) { return }
-    @grip = none
+    session.let_go()
     if is_canceled { session.glance_at(none) } else { session.confirm() }
   }
 

@@ -71,7 +71,7 @@ test "however a drag is ended, its pointer changes nothing afterward" {
   for pick in ["3", "h"] {
     for is_still_down in [false, true] {
       tab.press("r")
-      tab.point_at(handle(3), size / 2.0, 0.15 * size)
+      tab.point_at(handle(3), 0.15 * size, 0.3 * size)
       tab.pointer_down()
       point_from_drummer(tab, 2.0, 0.0)
       tab.press(ending)
@@ -79,7 +79,7 @@ test "however a drag is ended, its pointer changes nothing afterward" {
       tab.press(pick)
 
       before = (status(tab), tab.texts(css(".given")))
-      tab.point_at(handle(3), size / 2.0, 0.85 * size)
+      tab.point_at(handle(3), 0.85 * size, 0.3 * size)
       if is_still_down { tab.pointer_up() } else { tab.right_click(handle(3)) }
       expect (status(tab), tab.texts(css(".given"))) == before
     }

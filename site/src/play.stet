@@ -7,6 +7,9 @@ import ./march { Beat, Command }
 import ./one_outcome { are_alike, marches_end_alike }
 import ./puzzle { Puzzle }
 
+// The pointer that's holding the selected musician, and where it took hold.
+pub data Grip { pointer: Int, x: F64, y: F64 }
+
 pub type Play {
   pub readonly inning: Size,
   pub readonly game: Game,
@@ -19,6 +22,7 @@ pub type Play {
   // place.
   aim: Command? = none,
   pub readonly glance: Command? = none,
+  pub readonly grip: Grip? = none,
 }
   claim @inning < puzzles.size
   // The game is the one that the inning began with, changed only by the commands that it counts.
@@ -36,6 +40,14 @@ pub type Play {
     identical(choice.before, @game.band)
       and @selected == choice.command.musician
       and @game.can_command(choice.command.musician)
+  }
+  // A drag never outlasts the selection or the game that it began in.
+  claim @grip is none or @selected is not none
+  claim every method except [take_hold] {
+    @grip is none
+      or (identical(@grip, old @grip)
+        and @selected == old @selected
+        and identical(@game, old @game))
   }
 
 spec fn game_at(earlier: [Game], latest: Game, commands: Int) -> Game {
@@ -65,10 +77,17 @@ pub fn Play.select(edit self, musician: Size) {
 pub fn Play.deselect(edit self) {
   claim @selected is none
 
+  @let_go()
   @selected = none
   @choices = []
   @aim_at(none)
 }
+
+pub fn Play.take_hold(edit self, grip: Grip) {
+  if @selected is not none { @grip = grip }
+}
+
+pub fn Play.let_go(edit self) { @grip = none }
 
 pub fn Play.aim_at(edit self, command: Command?) {
   @aim = command

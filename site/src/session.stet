@@ -5,7 +5,7 @@ import ./hint
 import ./innings
 import ./march { Command }
 import ./parade
-import ./play { Play }
+import ./play { Grip, Play }
 import ./scores
 
 var play = Play(scores.card.next_uncaught(innings.puzzles, 0) else 0)
@@ -27,6 +27,7 @@ pub live selected: Size? = @play.selected
 pub live choices: List<Forecast> = @play.choices
 pub live offered: List<Command> = @choices.map(choice => choice.command)
 pub live glance: Command? = @play.glance
+pub live grip: Grip? = @play.grip
 pub live previewed: Command? = @play.previewed()
 pub live preview: Forecast? = @play.preview()
 
@@ -42,6 +43,13 @@ pub fn deselect() {
   @report = none
   @is_stumped = false
 }
+
+pub fn take_hold(musician: Size, hold: Grip) {
+  select(musician)
+  @play.take_hold(hold)
+}
+
+pub fn let_go() { @play.let_go() }
 
 pub fn aim_at(command: Command?) { @play.aim_at(command) }
 
