@@ -23,3 +23,10 @@ test "a musician who is picked in the outline can be aimed with the arrows" {
   tab.press("down")
   expect status(tab) == "No. 3 marches down 1."
 }
+
+test "Escape lets go of a musician while the outline has the focus" {
+  tab = open_tab("/")
+  tab.press("3")
+  tab.press_in(css("[role=tree]"), "escape")
+  expect status(tab).starts_with("Bring the tuba")
+}
