@@ -1,4 +1,4 @@
-import test_tabs { BrowserTab, css, open_tab, wait }
+import test_tabs { BrowserTab, css, open_tab, role, wait }
 import ./commentary { describe_command }
 import ./innings { puzzles }
 import ./march
@@ -72,5 +72,30 @@ test "keys do the same on whichever dot the mouse was left" {
     tab.press("{musician + 1}")
     tab.hover(describe_command(command))
     expect told(tab, keys) == without_mouse
+  }
+}
+
+test "Escape and Ctrl+Z work on every control that takes the focus" {
+  set_time_limit(120s)
+  tab = open_tab("/")
+  tab.set_reduced_motion(true)
+  press_all(tab, "2 up enter")
+  tab.focus("Sound")
+  var controls = List<Text>()
+  for _ in 0..tab.count(css("main :is(button, [tabindex='0'])")) {
+    controls.push(tab.name_of(css(":focus")))
+    tab.press("tab")
+  }
+
+  for control in controls {
+    press_all(tab, "r 2 up enter 3")
+    tab.focus(control)
+
+    // A tooltip takes the first Escape for itself.
+    if tab.count(role(:tooltip)) > 0 { tab.press("escape") }
+    tab.press("escape")
+    expect tab.count(css(".target")) == 0
+    tab.press("ctrl+z")
+    expect tab.count(css(".given")) == 0
   }
 }

@@ -30,3 +30,12 @@ test "Escape lets go of a musician while the outline has the focus" {
   tab.press_in(css("[role=tree]"), "escape")
   expect status(tab).starts_with("Bring the tuba")
 }
+
+test "the outline keeps the arrows and the letters for itself" {
+  tab = open_tab("/")
+  order(tab, 2, "up 1")
+  tab.press("3")
+  before = status(tab)
+  for key in ["down", "right", "up", "left", "r", "u"] { tab.press_in(css("[role=tree]"), key) }
+  expect status(tab) == before and tab.count(css(".given")) == 1
+}
