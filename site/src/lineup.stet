@@ -17,8 +17,7 @@ pub view Lineup() {
 
   live selected: Text? = session.selected.map(musician => "{musician}")
 
-  // The outline has its own use for the arrows and the letters.
-  <section class="lineup" on.keydown={event.stop_propagation()}>
+  <section class="lineup">
     <h3>"Who follows whom"</h3>
     <tree_view.Tree
       key={session.inning}
