@@ -1,6 +1,6 @@
 import test_tabs { css, open_blank_tab, open_tab }
 import ./innings { puzzles }
-import ./screen { arrow_end, drawn_links, drawn_places, place_of, select, status, watch }
+import ./screen { arrow_end, drawn_links, drawn_places, order, place_of, select, status, watch }
 
 with test_tabs
 
@@ -109,4 +109,13 @@ test "a finger can also march by the button under the field" {
   tab.tap("No. 3, down 1")
   tab.tap("March!")
   expect tab.texts(css(".given")) == ["No. 3, down 1"] and not tab.is_visible("March!")
+}
+
+test "a musician who is boxed in isn't said to have dots" {
+  tab = open_tab("/")
+  tab.click("Inning 6, not caught yet")
+  order(tab, 1, "right 5")
+  select(tab, 5)
+  expect tab.count(css(".target")) == 0
+  expect status(tab) == "No. 5 has 1 follower. The tuba goes with her. She has no room to march."
 }
