@@ -1,5 +1,5 @@
-import ./grid { Direction }
-import ./helpers { band_of }
+import ./grid { Direction, Square }
+import ./helpers { band_of, random_band }
 import ./march { Steps }
 
 // No. 3 is the tuba.
@@ -27,4 +27,12 @@ test "a pile-up is summed up, and someone who is blocked twice counts once" {
     == "No. 1 marches down 1. No. 2 is blocked by the fence and keeps No. 1."
   expect told("1 2\n. #\n.\n.\n3", 1, :down, 2)
     == "No. 1 marches down 2. No. 2 is blocked by the fence and keeps No. 1."
+}
+
+test "the player is asked for a dot just when the musician has one" (seed: u32) {
+  game = Game(random_band(seed, 9), 8, Square { column: 0, row: 0 }, 1)
+  for musician in 0..8 {
+    has_dots = not march.options(game.band, musician).is_empty()
+    expect describe_selection(game, musician).contains("Pick a dot") == has_dots
+  }
 }
