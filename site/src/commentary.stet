@@ -31,7 +31,13 @@ pub fn describe_selection(game: Game, musician: Size) -> Text {
     ""
   }
 
-  "{name_of(musician)} has {company}.{tuba} Pick a dot to march to."
+  advice = if march.options(game.band, musician).is_empty() {
+    "She has no room to march."
+  } else {
+    "Pick a dot to march to."
+  }
+
+  "{name_of(musician)} has {company}.{tuba} {advice}"
 }
 
 pub fn describe_march(forecast: Forecast, tuba: Size) -> Text {
