@@ -85,6 +85,12 @@ test "the page fits a small phone" {
   expect not tab.overflows_horizontally(css("html"))
 }
 
+test "a small phone that's held sideways can show the whole field" {
+  tab = open_tab("/")
+  tab.resize(667, 375)
+  expect tab.bounding_box(css("#field")).height <= 375.0
+}
+
 test "clicking about at random never breaks the page" {
   set_time_limit(120s)
   tab = open_tab("/")
