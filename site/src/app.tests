@@ -91,6 +91,20 @@ test "a small phone that's held sideways can show the whole field" {
   expect tab.bounding_box(css("#field")).height <= 375.0
 }
 
+// A finger on the field drags a musician, so the page has to be scrolled from somewhere else.
+test "in any window, all the squares fit, and a finger has room to scroll" {
+  set_time_limit(120s)
+  tab = open_tab("/")
+  for width in [320, 414, 568, 667, 799, 800, 1024, 1920] {
+    for height in [320, 375, 500, 700, 900, 1400] {
+      tab.resize(width, height)
+      (field, squares) = (tab.bounding_box(css("#field")), tab.bounding_box(css(".ground")))
+      expect squares.width <= F64(width) and squares.height <= F64(height)
+      expect max(F64(width) - field.width, F64(height) - field.height) >= 80.0
+    }
+  }
+}
+
 test "clicking about at random never breaks the page" {
   set_time_limit(120s)
   tab = open_tab("/")
