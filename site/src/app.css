@@ -10,7 +10,14 @@ main {
 }
 
 .before, .after { display: grid; align-content: start; gap: 1rem; padding-inline: 0.4rem }
-.ballpark { align-self: start; border-radius: 14px; box-shadow: 0 12px 48px #0008 }
+
+/* The field is square and doesn't scroll under a finger, so it mustn't fill a low window. */
+.ballpark {
+  place-self: start center;
+  width: min(100%, max(15rem, 100svh - var(--caption-height)));
+  border-radius: 14px;
+  box-shadow: 0 12px 48px #0008;
+}
 
 /* In a wide window the field is as large as the height allows, and the rest goes beside it. */
 @media (min-width: 50rem) and (orientation: landscape) {
@@ -24,5 +31,5 @@ main {
     padding: 1rem;
   }
 
-  .ballpark { grid-area: 1 / 1 / 3 / 2; position: sticky; top: 1rem }
+  .ballpark { grid-area: 1 / 1 / 3 / 2; position: sticky; top: 1rem; width: 100% }
 }
