@@ -51,6 +51,7 @@ Over a whole command:
 In the page's state:
 - The game on show is that inning's puzzle, changed only by the commands that it counts (play.stet). Reading the puzzle from its sketch is only tested.
 - Confirming gives the command that's previewed, and leaves everyone with the square and the guide that the preview has. With no preview, it does nothing (play.stet).
+- Picking a musician clears the preview and ends any drag, and a drag never outlasts a change to the game (play.stet).
 - Undo gives back the game exactly as it was before the latest command, all the way to the inning's start (play.stet).
 - Scoring changes nothing unless the tuba is on the mark. It then keeps the lower of the commands used and the old best, under that inning's title alone (scorecard.stet).
 - The page only asks to score an inning in which it has just given a command. It writes to the browser's storage only then, and when the sound is switched (app.stet). This assumes that a page runs as Stet's experimental model says.
@@ -58,8 +59,8 @@ In the page's state:
 ## What's only tested
 - What a mascot hides. grid.tests compares every pair of squares with a walk along their line.
 - Which commands are offered, and so can be previewed. rulebook.tests compares them, and each beat of random commands, with a slow, plain version of the rules, for one to nine musicians anywhere on the field. It compares the beats in each puzzle too.
-- That each puzzle can be won at par, and by exhaustive search, not in less. That search is compared with one that takes no shortcuts, for four musicians and up to two commands.
-- Hints. After every first command in every puzzle, they lead to a catch unless a search with no shortcuts finds none.
+- That each puzzle can be won at par, and by a search that tries every command, not in less.
+- Hints. After every first command in every puzzle, they lead to a catch unless that search finds none.
 - That the mouse, touch and keyboard controls call the proved functions, through session.stet.
 - That every catch does get scored, that scores.stet saves and reads back just what scoring gives, the medals, and that no two puzzles share a title.
 - All that the page draws and says, including a preview's chalk marks and its list of who is blocked.

@@ -20,6 +20,8 @@ pub type Game {
 
 pub fn Game.new(take band: Band, tuba: Size, mark: Square, allowance: Size) -> Game {
   require tuba < band.size()
+  claim identical(result.band, band) and result.commands.is_empty()
+  claim (result.tuba, result.mark, result.allowance) == (tuba, mark, allowance)
 
   Game { band, tuba, mark, allowance, commands: [] }
 }

@@ -1,3 +1,4 @@
+import ./helpers { can_catch }
 import ./solver
 
 test "each puzzle's answer makes the catch, with its last command" {
@@ -11,6 +12,8 @@ test "no puzzle can be solved in less than its par" {
   set_time_limit(120s)
   puzzle = puzzles[each(0..puzzles.size)]
   expect solver.shortest(puzzle.start(), puzzle.par() - 1) is none
+  expect not can_catch(puzzle.start(), puzzle.par() - 1)
+  expect can_catch(puzzle.start(), puzzle.par())
 }
 
 test "each picture is a whole field" {

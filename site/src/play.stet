@@ -67,6 +67,9 @@ pub fn Play.new(inning: Size) -> Play {
 pub fn Play.puzzle(self) -> Puzzle { puzzles[@inning] }
 
 pub fn Play.select(edit self, musician: Size) {
+  // Nothing is left over from the last selection, even if it was of her.
+  claim @selected == musician and @previewed() is none and @grip is none
+
   @deselect()
   @selected = musician
   if not @game.can_command(musician) { return }
@@ -90,6 +93,8 @@ pub fn Play.take_hold(edit self, grip: Grip) {
 pub fn Play.let_go(edit self) { @grip = none }
 
 pub fn Play.aim_at(edit self, command: Command?) {
+  claim @previewed() == command
+
   @aim = command
   @glance = none
 }
