@@ -9,6 +9,11 @@ It's a web page of HTML and SVG, written in Stet. Stet's pages are experimental,
     stet prove          # proves the rules
     stet release        # writes the site to site/dist
 
+## Questions for the owner
+- The brief says that a blocked musician adopts a "new guide". May she choose the one she has? Here she may. Ruling that out leaves every par as it is.
+- If a follower stands between her guide and a fence, who is blocked? Here it's the guide, and the follower keeps her. The brief could also mean that the follower adopts someone.
+- Should a half-played inning be kept? Here a reload, Restart or a change of inning loses it, and Undo can't bring it back. It's at most five commands.
+
 ## How to play
 Each arrow points from a musician to her guide. Drag a musician in a straight line, or pick her and then a dot. Chalk marks show what a command will do before you give it. End a command with the tuba on the gold ring to make the catch.
 
@@ -24,7 +29,7 @@ Where the brief is silent, this page decides:
 - A command marches anyone but the tuba some squares in one direction, a step at a time. It ends early if she's blocked. A march into an obstacle is only offered if it changes her guide.
 - The wall round the field is a fence, and a bandmate who isn't stepping blocks as a fence does.
 - A musician only tries to step when her guide does. So the followers of a blocked musician wait, and keep their guides.
-- A guide is eligible if she's in sight, and isn't one of the chooser's followers, direct or not. Only mascots block sight. Distance and sight are both measured in a straight line between the middles of squares.
+- A guide is eligible if she's in sight, and isn't one of the chooser's followers, direct or not. Only mascots block sight. Distance and sight are both measured in a straight line between the middles of squares, and a line that only touches a mascot's corner is clear.
 - The old guide is eligible too, and is kept at a new offset if she's still the nearest, or if nobody is eligible.
 - Those who are blocked in the same step choose after it, in uniform order.
 - Par is the fewest commands that make the catch, and the ball stays up for one more. A catch at par earns a star, with or without hints.
