@@ -11,7 +11,7 @@ It's a web page of HTML and SVG, written in Stet. Stet's pages are experimental,
 
 ## Questions for the owner
 - The brief says that a blocked musician adopts a "new guide". May she choose the one she has? Here she may. Ruling that out leaves every par as it is.
-- If a follower stands between her guide and a fence, who is blocked? Here it's the guide, and the follower keeps her. The brief could also mean that the follower adopts someone.
+- If a guide is sent toward her own follower, who is right beside her and up against a fence, who is blocked? Here it's the guide, and the follower keeps her. The brief could also mean that the follower adopts someone.
 - Should a half-played inning be kept? Here a reload, Restart or a change of inning loses it, and Undo can't bring it back. It's at most five commands.
 
 ## How to play

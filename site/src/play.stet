@@ -75,6 +75,7 @@ pub fn Play.select(edit self, musician: Size) {
   if not @game.can_command(musician) { return }
   @choices =
     march.options(@game.band, musician).map(((command, _)) => Forecast(@game.band, command))
+  prove every choice in @choices { choice.command.musician == musician }
 }
 
 pub fn Play.deselect(edit self) {
