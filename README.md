@@ -9,11 +9,6 @@ It's a web page of HTML and SVG, written in Stet. Stet's pages are experimental,
     stet prove          # proves the rules
     stet release        # writes the site to site/dist
 
-## Questions for the owner
-- The brief says that a blocked musician adopts a "new guide". May she choose the one she has? Here she may. Ruling that out leaves every par as it is.
-- If a guide is sent toward her own follower, who is right beside her and up against a fence, who is blocked? Here it's the guide, and the follower keeps her. The brief could also mean that the follower adopts someone.
-- Should a half-played inning be kept? Here a reload, Restart or a change of inning loses it, and Undo can't bring it back. It's at most five commands.
-
 ## How to play
 Each arrow points from a musician to her guide. Drag a musician in a straight line, or pick her and then a dot. Chalk marks show what a command will do before you give it. End a command with the tuba on the gold ring to make the catch.
 
@@ -27,12 +22,25 @@ From the brief:
 
 Where the brief is silent, this page decides:
 - A command marches anyone but the tuba some squares in one direction, a step at a time. It ends early if she's blocked. A march into an obstacle is only offered if it changes her guide.
-- The wall round the field is a fence, and a bandmate who isn't stepping blocks as a fence does.
+- The wall round the field blocks as a fence does, and so does a bandmate who isn't stepping. A guide who is sent toward her own follower, when that follower has no room, is the one who's blocked.
 - A musician only tries to step when her guide does. So the followers of a blocked musician wait, and keep their guides.
 - A guide is eligible if she's in sight, and isn't one of the chooser's followers, direct or not. Only mascots block sight. Distance and sight are both measured in a straight line between the middles of squares, and a line that only touches a mascot's corner is clear.
 - The old guide is eligible too, and is kept at a new offset if she's still the nearest, or if nobody is eligible.
 - Those who are blocked in the same step choose after it, in uniform order.
 - Par is the fewest commands that make the catch, and the ball stays up for one more. A catch at par earns a star, with or without hints.
+- Captions always call him "the tuba", and the field's edge "the wall".
+
+## Making your own
+"Make a puzzle" opens an editor on the field, with a copy of the current puzzle's starting position. Each change to the field can be undone. An edit that would break a rule is refused, changes nothing, and says why.
+- A band has two to nine musicians, numbered from 1 without gaps. No. 1 is the leader, and is never the tuba. Neither she nor the tuba can be removed.
+- A new musician takes the next number and follows No. 1. When one is removed, her direct followers take her guide, and higher numbers move down by one.
+- A guide that's set in the editor needn't be near or in sight.
+- No two musicians or obstacles share a square. The ring may lie under any musician but the tuba, and never under a fence or a mascot.
+- A title has up to 40 characters.
+- Par is worked out after each change, up to four commands. Only a puzzle with a par can be played or shared, and it plays as an inning does.
+- A search, for par or for a hint, never freezes the page. It says that it's thinking, and its result is dropped if the position has changed.
+- "My puzzles" keeps them, finished or not. A best score belongs to the exact layout, which is everything but the title, and never affects the twelve innings.
+- A link holds the whole puzzle. Opening it works out its par afresh, starts it, and adds it to My puzzles unless that layout is there already. One that can't be read, breaks a rule or has no par gets a message and the usual innings, and changes nothing that's saved.
 
 ## What's proved
 These hold for every band and field, whenever the call returns. A march is also proved to end without a panic, given enough stack and memory.
