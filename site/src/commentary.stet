@@ -3,7 +3,7 @@ import ./band { Blocker, Halt }
 import ./forecast { Forecast }
 import ./game { Game }
 import ./march { Command }
-import ./roster { name_of }
+import ./roster { mention, name_of, subject }
 
 // A march into the wall can block the whole band, and the caption only has room for this many.
 const halts_told = 2
@@ -62,17 +62,17 @@ pub fn describe_march(forecast: Forecast, tuba: Size) -> Text {
 }
 
 fn describe_halt(forecast: Forecast, halt: Halt, tuba: Size) -> Text {
-  who: Text = if halt.musician == tuba { "The tuba" } else { name_of(halt.musician) }
-  blocked = "{who} is blocked by {describe_blocker(halt.blocker)}"
+  blocked = "{subject(halt.musician, tuba)} is blocked by {describe_blocker(halt.blocker, tuba)}"
   guide = forecast.after.chain.guides[halt.musician] else return "{blocked}."
   verb = if forecast.new_guide_of(halt.musician) is none { "keeps" } else { "adopts" }
-  "{blocked} and {verb} {name_of(guide)}."
+  "{blocked} and {verb} {mention(guide, tuba)}."
 }
 
-fn describe_blocker(blocker: Blocker) -> Text {
+fn describe_blocker(blocker: Blocker, tuba: Size) -> Text {
   match blocker {
+    :obstacle(:wall) => "the wall"
     :obstacle(:fence) => "the fence"
     :obstacle(:mascot) => "a mascot"
-    :bandmate(musician) => name_of(musician)
+    :bandmate(musician) => mention(musician, tuba)
   }
 }

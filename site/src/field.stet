@@ -1,7 +1,7 @@
 // What stands in the band's way.
 import ./grid { Direction, Square }
 
-pub type Obstacle = fence | mascot
+pub type Obstacle = wall | fence | mascot
 
 pub data Field { fences: List<Square> = [], mascots: List<Square> = [] }
 
@@ -9,13 +9,14 @@ pub fn Field.is_open(self, square: Square) -> Bool {
   not @fences.has(square) and not @mascots.has(square)
 }
 
-// What would stop a step from this square. A fence runs all the way round the field.
+// What would stop a step from this square. A wall runs all the way round the field.
 pub fn Field.obstacle_ahead(self, square: Square, direction: Direction) -> Obstacle? {
   claim (result is none) == (square.next(direction) is some(open) and @is_open(open))
+  claim (result == some(Obstacle.wall)) == (square.next(direction) is none)
   claim (result == some(Obstacle.mascot))
     == (square.next(direction) is some(taken) and @mascots.has(taken) and not @fences.has(taken))
 
-  ahead = square.next(direction) else return :fence
+  ahead = square.next(direction) else return :wall
   if @fences.has(ahead) { return :fence }
   if @mascots.has(ahead) { return :mascot }
   none

@@ -7,7 +7,7 @@ fn sample() -> Field { Field { fences: [at(1, 0)], mascots: [at(0, 1)] } }
 test "fences, mascots and the edge of the field all stop a step" {
   expect sample().obstacle_ahead(at(0, 0), :right) == some(Obstacle.fence)
   expect sample().obstacle_ahead(at(0, 0), :down) == some(Obstacle.mascot)
-  expect sample().obstacle_ahead(at(0, 0), :up) == some(Obstacle.fence)
+  expect sample().obstacle_ahead(at(0, 0), :up) == some(Obstacle.wall)
   expect sample().obstacle_ahead(at(1, 1), :right) is none
 }
 

@@ -34,7 +34,7 @@ view Rules() {
       "tap the dot twice."
     </li>
     <li>
-      <strong>"Fences, mascots and bandmates block the way."</strong>
+      <strong>"The wall, fences, mascots and bandmates block the way."</strong>
       " Whoever is blocked stops, and so do her followers. A pink diamond blocks her on purpose."
     </li>
     <li>

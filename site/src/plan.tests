@@ -23,7 +23,7 @@ test "a preview moves nobody, and shows just what the command then does" {
   expect drawn_places(tab)[2] == (3, 4) and tab.is_visible("2 commands left")
   expect tab.texts(css(".ghost-mark")) == ["3", "5"] and tab.texts(css(".blocked")) == ["5"]
   expect place_of(tab, "#ghost-3") == (0, 4) and place_of(tab, "#ghost-5") == (0, 5)
-  told = "No. 3 marches left 3. The tuba is blocked by the fence and keeps No. 3."
+  told = "No. 3 marches left 3. The tuba is blocked by the wall and keeps No. 3."
   expect status(tab) == told
 
   tab.click("No. 3, left 3")
