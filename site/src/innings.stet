@@ -38,17 +38,17 @@ pub const puzzles: List<Puzzle> = [
     title: "The Handoff",
     tip: "Anyone who's blocked stops, and adopts the nearest musician in sight. Try marching the tuba into the fence.",
     picture: """
+      . . . 1 . . . . .
+      . 2 . . . * . . .
       . . . . . . . . .
-      . . . . . . . . .
-      . . . . . . . . .
-      . # . . . . . . .
-      . # . 1 . . . . .
-      . . 2 . 3 . * . .
-      . 4 . . . 5 . . .
+      . . . . . . # . .
+      . 4 . . . . # . .
+      . . . . . 3 # . .
+      . . . . 5 . . . .
       """,
     guides: "4>2 5>3",
     tuba_number: 4,
-    answer: [(2, :up, 4), (1, :right, 5)],
+    answer: [(2, :right, 5), (3, :up, 3)],
   },
   Puzzle {
     title: "Down in Front!",

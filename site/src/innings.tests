@@ -1,4 +1,5 @@
-import ./helpers { can_catch }
+import ./game { Game }
+import ./helpers { can_catch, successors }
 import ./solver
 
 test "each puzzle's answer makes the catch, with its last command" {
@@ -31,4 +32,13 @@ test "from the third inning on, the answer hands the tuba to another guide" {
   }
 
   expect guides.size > 1
+}
+
+test "in the handoff, every catch at par gives the tuba another guide on the way" {
+  start = puzzles[2].start()
+  expect (puzzles[2].title, puzzles[2].par()) == ("The Handoff", 2)
+  for between in successors(start.band, start.tuba) {
+    if between.chain.guides[start.tuba] != start.band.chain.guides[start.tuba] { continue }
+    expect not can_catch(Game(between, start.tuba, start.mark, 1), 1)
+  }
 }

@@ -87,9 +87,9 @@ test "changing innings in the middle of a march leaves nothing behind" {
   wait(100ms)
   tab.click("Inning 3, not caught yet")
   wait(2s)
-  expect drawn_places(tab) == [(3, 4), (2, 5), (4, 5), (1, 6), (5, 6)]
+  expect drawn_places(tab) == [(3, 0), (1, 1), (5, 5), (1, 4), (4, 6)]
   expect tab.is_disabled("Undo") and tab.is_visible("3 commands left")
-  expect tab.count(css(".fence")) == 2 and tab.count(css(".mascot")) == 0
+  expect tab.count(css(".fence")) == 3 and tab.count(css(".mascot")) == 0
 }
 
 test "a click on the inning that's being played doesn't lose the game" {
@@ -103,10 +103,10 @@ test "in the handoff, the tuba's arrow is redrawn to his new guide" {
   tab = open_tab("/")
   tab.click("Inning 3, not caught yet")
   expect drawn_links(tab) == "2>1 3>1 4>2 5>3"
-  order(tab, 2, "up 4")
-  expect drawn_places(tab) == [(3, 4), (2, 1), (4, 5), (1, 5), (5, 6)]
-  expect drawn_links(tab) == "2>1 3>1 4>1 5>3"
-  expect status(tab) == "No. 2 marches up 4. The tuba is blocked by the fence and adopts No. 1."
+  order(tab, 2, "right 5")
+  expect drawn_places(tab) == [(3, 0), (6, 1), (5, 5), (5, 4), (4, 6)]
+  expect drawn_links(tab) == "2>1 3>1 4>3 5>3"
+  expect status(tab) == "No. 2 marches right 5. The tuba is blocked by the fence and adopts No. 3."
 }
 
 test "the whole game can be won at par, from the first inning to the last" {
