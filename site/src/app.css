@@ -33,3 +33,25 @@ main {
 
   .ballpark { grid-area: 1 / 1 / 3 / 2; position: sticky; top: 1rem; width: 100% }
 }
+
+/* A low window has no room under the field, so the caption stays in view beside it. */
+@media (min-width: 50rem) and (orientation: landscape) and (max-height: 36rem) {
+  main { --field-size: calc(100dvh - 1rem); gap: 0.75rem 1rem; padding: 0.5rem }
+  .ballpark { display: contents }
+  .before { grid-area: 1 / 2; gap: 0.5rem }
+  .after { grid-area: 2 / 2; padding-bottom: calc(var(--caption-height) + 2rem) }
+
+  .ballpark > :global(*) { position: sticky; border-radius: 14px }
+  .ballpark > :global(#field) { grid-area: 1 / 1 / 3 / 2; align-self: start; top: 0.5rem }
+
+  .ballpark > :global(.caption) {
+    grid-area: 1 / 2 / 3 / 3;
+    align-self: end;
+    bottom: 0.5rem;
+    z-index: 1;
+    box-shadow: 0 0.5rem 0 0.5rem var(--night);
+  }
+
+  /* Whatever takes the focus is scrolled clear of the caption. */
+  .before :global(*), .after :global(*) { scroll-margin-bottom: calc(var(--caption-height) + 2rem) }
+}

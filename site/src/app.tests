@@ -1,5 +1,5 @@
 import test_tabs { css, open_tab }
-import ./screen { drawn_links, drawn_places, order, place_of, select }
+import ./screen { drawn_links, drawn_places, order, place_of, select, status }
 
 with test_tabs
 
@@ -89,6 +89,27 @@ test "a small phone that's held sideways can show the whole field" {
   tab = open_tab("/")
   tab.resize(667, 375)
   expect tab.bounding_box(css("#field")).height <= 375.0
+}
+
+test "in a low window, a preview's caption and March! show with the whole field" {
+  (width, height) = each((844, 390), (800, 320), (932, 430), (1024, 576), (1024, 600))
+  tab = open_tab("/")
+  tab.resize(width, height)
+  tab.click("Inning 6, not caught yet")
+  tab.click("Hint")
+  expect status(tab).ends_with("are blocked too.")
+  for scroll in [-2000.0, 2000.0] {
+    tab.scroll_by(css("#field"), 0.0, scroll)
+    (field, caption) = (tab.bounding_box(css("#field")), tab.bounding_box(css(".caption")))
+    expect not field.overlaps(caption)
+    for box in [field, caption, tab.bounding_box("March!")] {
+      expect box.y >= 0.0 and box.y + box.height <= F64(height)
+      expect box.x >= 0.0 and box.x + box.width <= F64(width)
+    }
+  }
+
+  tab.click("March!")
+  expect tab.texts(css(".given")) == ["No. 1, right 5"]
 }
 
 // A finger on the field drags a musician, so the page has to be scrolled from somewhere else.
