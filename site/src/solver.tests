@@ -1,5 +1,5 @@
 import ./grid { Square, column_count, row_count }
-import ./helpers { band_of, random_band, successors }
+import ./helpers { band_of, can_catch, random_band, successors }
 
 fn sample(allowance: Size) -> Game {
   Game(band_of("1 2 3", "3>2"), 2, Square { column: 5, row: 2 }, allowance)
@@ -31,4 +31,23 @@ test "the search's shortcuts lose no catch of one or two commands" (seed: u32, n
     fewest = [once, twice].find_where(bands => bands.any(after => after.squares[tuba] == mark))
     expect shortest(Game(band, tuba, mark, 2), 2).map(way => way.size) == fewest.map(at => at + 1)
   }
+}
+
+test "up to four commands, the search finds the fewest, and the page offers each of them" (
+  seed: u32,
+  mark: Square,
+) {
+  set_time_limit(120s)
+  band = random_band(seed, 3 + Int(seed) % 2)
+  var game = Game(band, band.size() - 1, mark, 4)
+  if game.outcome() == :caught { return }
+  found = shortest(game, 4)
+  expect not can_catch(game, found.map(commands => commands.size - 1) else 4)
+  way = found else return
+  for command in way {
+    expect march.options(game.band, command.musician).any(option => option.0 == command)
+    expect game.give(command) is not none
+  }
+
+  expect game.outcome() == :caught
 }
