@@ -1,5 +1,5 @@
 // The strip under the field, which says what's happening and what to do next.
-import ./commentary { describe_march, describe_selection }
+import ./commentary { describe_march, describe_selection, no_worker_words }
 import ./scores
 import ./session
 
@@ -54,8 +54,13 @@ view PlayByPlay() {
     if forecast.after.squares[game.tuba] == game.mark { " " <strong>"That's a catch!"</strong> }
   } else if session.selected is some(musician) {
     {describe_selection(game, musician)}
-  } else if session.is_stumped {
-    "The band director can't see a way from here. Try undoing a command."
+  } else if session.is_thinking {
+    "The band director is thinking…"
+  } else if session.setback is some(setback) {
+    match setback {
+      :no_way => "The band director can't see a way from here. Try undoing a command."
+      :no_worker => "{no_worker_words}"
+    }
   } else if session.report is some(forecast) {
     {describe_march(forecast, game.tuba)}
   } else {

@@ -8,6 +8,9 @@ import ./roster { mention, name_of, subject }
 // A march into the wall can block the whole band, and the caption only has room for this many.
 const halts_told = 2
 
+// A search runs in a worker, whose script is only loaded once it's needed.
+pub const no_worker_words = "The search couldn't start. Check your connection, and try again."
+
 pub fn describe_command(command: Command) -> Text {
   "{name_of(command.musician)}, {command.direction.name} {command.steps}"
 }

@@ -17,6 +17,11 @@ pub fn watch(tab: BrowserTab) {
   expect becomes_true(10s, () => tab.count(css(".handle")) > 0)
 }
 
+// Waits for every search that the page says it's making.
+pub fn let_think(tab: BrowserTab) {
+  expect becomes_true(10s, () => not tab.screen().lower_ascii().contains("thinking"))
+}
+
 pub fn select(tab: BrowserTab, number: Int) { tab.click(handle(number)) }
 
 pub fn handle(number: Int) -> Text { css(".handle[aria-label^='No. {number},']") }

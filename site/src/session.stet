@@ -1,4 +1,5 @@
 // The game that's being played, and the command that the player is thinking about.
+import worker
 import ./forecast { Forecast }
 import ./game { Game, Outcome }
 import ./hint
@@ -8,11 +9,15 @@ import ./parade
 import ./play { Grip, Play }
 import ./scores
 
+// Why there's no hint to show.
+pub type Setback = no_way | no_worker
+
 var play = Play(scores.card.next_uncaught(innings.puzzles, 0) else 0)
 
 // What the latest command did, until the player turns to something else.
 pub var report: Forecast? = none
-pub var is_stumped = false
+pub var setback: Setback? = none
+pub live is_thinking = search_for_hint.running
 
 pub live inning: Size = @play.inning
 pub live game: Game = @play.game
@@ -38,10 +43,12 @@ pub fn select(musician: Size) {
   @play.select(musician)
 }
 
+// Every change to the game comes through here, so a hint never arrives for an earlier position.
 pub fn deselect() {
+  search_for_hint.stop()
   @play.deselect()
   @report = none
-  @is_stumped = false
+  @setback = none
 }
 
 pub fn take_hold(musician: Size, hold: Grip) {
@@ -67,15 +74,28 @@ pub fn confirm() {
 
 // Previews a command that leads to a catch.
 pub fn ask_for_hint() {
-  if @game.outcome() != :in_play { return }
-  if hint.next_command(@game, @puzzle.solution()) is some(command) {
-    select(command.musician)
-    aim_at(command)
-    Window.focus("field")
-  } else {
-    deselect()
-    @is_stumped = true
+  if @game.outcome() != :in_play or @is_thinking { return }
+  deselect()
+  match hint.by_the_book(@game, @puzzle.solution()) {
+    some(command) => suggest(command)
+    none => search_for_hint(@game, @puzzle.solution())
   }
+}
+
+action search_for_hint(position: Game, solution: List<Command>) {
+  restart if running
+
+  match await worker.run(() => hint.next_command(position, solution)) {
+    some(some(command)) => suggest(command)
+    some(none) => @setback = :no_way
+    none => @setback = :no_worker
+  }
+}
+
+fn suggest(command: Command) {
+  select(command.musician)
+  aim_at(command)
+  Window.focus("field")
 }
 
 pub fn undo_command() {
