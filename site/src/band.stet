@@ -20,7 +20,7 @@ pub type Blocker = obstacle(Obstacle) | bandmate(Size)
 // A musician who had to stop, and what was in her way.
 pub data Halt { musician: Size, blocker: Blocker }
 
-spec fn are_distinct(squares: [Square]) -> Bool {
+pub spec fn are_distinct(squares: [Square]) -> Bool {
   every later in 0..squares.size {
     every earlier in 0..later { squares[earlier] != squares[later] }
   }

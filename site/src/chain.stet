@@ -31,6 +31,22 @@ pub fn Chain.new(size: Size) -> Chain {
   }
 }
 
+// Returns none unless these guides keep the rules of a chain.
+pub fn Chain.of(guides: [Size?]) -> Chain? {
+  claim if result is some(chain) { chain.guides == guides }
+  claim every chain: Chain { if chain.guides == guides { result is not none } }
+
+  if guides.is_empty() or guides[leader] is not none { return none }
+  var chain = Chain(guides.size)
+  for musician in 1..guides.size {
+    guide = try guides[musician]
+    if guide >= guides.size or chain.is_in_branch(guide, musician) { return none }
+    chain.assign(musician, guide)
+  }
+
+  chain
+}
+
 // Whether following guides from `musician` leads to `head`. A musician is in her own branch.
 pub spec fn leads_to(chain: Chain, musician: Size, head: Size) -> Bool {
   require musician < chain.guides.size

@@ -11,6 +11,9 @@ pub fn band_of(picture: Str, guides: Str = "") -> Band {
   sketch.read_band(picture, guides) else panic("the sketch breaks a rule")
 }
 
+// A square as the maker of a puzzle counts it, from 1 at the top left.
+pub fn at(column: Int, row: Int) -> Square { Square { column: column - 1, row: row - 1 } }
+
 // The band and its obstacles start in one patch, which may be anywhere on the field, or all of it.
 // In a small patch, collisions and ties are common.
 pub fn random_band(seed: u32, size: Size) -> Band {

@@ -1,6 +1,7 @@
 // A puzzle as it's written down, and the game that starts from it.
 import ./game { Game }
 import ./grid { Direction }
+import ./layout { Layout, chart_of }
 import ./march { Command, Steps }
 import ./sketch
 
@@ -23,9 +24,13 @@ pub fn Puzzle.par(self) -> Size { @answer.size }
 pub fn Puzzle.start(self) -> Game {
   claim result.commands.is_empty() and result.allowance == @par() + 1
 
+  @layout().start(@par() + spare_commands)
+}
+
+pub fn Puzzle.layout(self) -> Layout {
   band = sketch.read_band(@picture, @guides) else panic("a puzzle's band breaks a rule")
   [mark] = sketch.find_all(@picture, "*") else panic("a puzzle needs one mark")
-  Game(band, @tuba_number - 1, mark, @par() + spare_commands)
+  Layout.of(chart_of(band, @tuba_number - 1, mark)) catch _ { panic("a puzzle breaks a rule") }
 }
 
 pub fn Puzzle.solution(self) -> List<Command> {
