@@ -1,0 +1,8 @@
+// A puzzle that a player has made, which may or may not have a par.
+import ./layout { Layout }
+
+pub type Title = Text where it.char_count() <= 40
+
+pub data Design { title: Title, layout: Layout }
+
+pub fn Design.name(self) -> Str { if @title.is_blank() { "Untitled" } else { @title } }

@@ -1,0 +1,28 @@
+// The puzzle that's in the editor, and its earlier layouts.
+import extra/undo { History }
+import ./change { Change, Refusal, changed }
+import ./design { Design, Title }
+import ./layout { Layout }
+
+pub type Draft { pub readonly id: Text, pub readonly design: Design, history: History<Layout> }
+
+pub fn Draft.new(take id: Text, take design: Design) -> Draft {
+  Draft { id, design, history: History<Layout>.new(max_steps: Size.max_items()) }
+}
+
+pub fn Draft.apply(edit self, change: Change) fails Refusal {
+  // An edit that's refused changes nothing.
+  claim if fails { identical(self, old self) }
+
+  next = changed(@design.layout, change)
+
+  // Undo would seem to do nothing if it had to step over this.
+  if next.chart() == @design.layout.chart() { return }
+  @history.record(replace(edit @design.layout, next))
+}
+
+pub fn Draft.can_undo(self) -> Bool { @history.can_undo() }
+
+pub fn Draft.undo(edit self) { @history.undo(edit @design.layout) }
+
+pub fn Draft.retitle(edit self, take title: Title) { @design.title = title }
