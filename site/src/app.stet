@@ -3,6 +3,7 @@ import ./caption { Caption }
 import ./dugout { Briefing, Commands }
 import ./keys
 import ./lineup { Lineup }
+import ./lobby { Lobby }
 import ./masthead { Masthead }
 import ./music
 import ./play { Play }
@@ -10,6 +11,9 @@ import ./scoreboard { Scoreboard }
 import ./scorecard { Scorecard }
 import ./scores
 import ./stage { Stage }
+import ./workbench { Advice, Heading, Toolbox }
+import ./workshop
+import ./worksite { Worksite }
 
 // A score is only recorded for the inning in which a command has just been given.
 claim before scores.record(scored) {
@@ -21,16 +25,33 @@ claim never uses Scorecard.score except [scores.record]
 claim never uses Storage.set except [scores.record, music.toggle]
 
 view Page() {
-  <main class="dark" on.keydown={keys.press(event)}>
+  <main class="dark" on.keydown={if not workshop.is_open { keys.press(event) }}>
     <div class="before">
       <Masthead/>
       <Scoreboard/>
-      <Briefing/>
+      <Lobby/>
+      if workshop.draft is some(draft) {
+        <Heading key={draft.id} design={draft.design}/>
+      } else {
+        <Briefing/>
+      }
     </div>
     <div class="ballpark">
-      <Stage/>
-      <Caption/>
+      if workshop.draft is some(draft) {
+        <Worksite layout={draft.design.layout}/>
+        <Advice layout={draft.design.layout}/>
+      } else {
+        <Stage/>
+        <Caption/>
+      }
     </div>
-    <div class="after"><Commands/><Lineup/></div>
+    <div class="after">
+      if workshop.draft is some(draft) {
+        <Toolbox draft={draft}/>
+      } else {
+        <Commands/>
+        <Lineup/>
+      }
+    </div>
   </main>
 }

@@ -4,18 +4,23 @@ import ./scores
 import ./session
 
 pub view Caption() {
-  <div class="caption">
-    <p role="status">
-      match session.outcome {
-        :caught => <Praise/>
-        :dropped => {
-          <strong>"The ball got away."</strong>
-          " Undo a command, or take it from the top."
-        }
-        :in_play => <PlayByPlay/>
+  <Strip>
+    match session.outcome {
+      :caught => <Praise/>
+      :dropped => {
+        <strong>"The ball got away."</strong>
+        " Undo a command, or take it from the top."
       }
-    </p>
-    <NextStep/>
+      :in_play => <PlayByPlay/>
+    }
+    view button() { <NextStep/> }
+  </Strip>
+}
+
+pub view Strip(children: view(), button: view()) {
+  <div class="caption">
+    <p role="status">children()</p>
+    button()
   </div>
 }
 

@@ -12,18 +12,33 @@ pub view Lineup() {
     none => session.game.band.chain
   }
 
-  // A musician who gains a follower has to be open too, so they all are.
-  live everyone = List.filled_by(@chain.guides.size, musician => "{musician}")
+  <Outline
+    key={session.inning}
+    chain={@chain}
+    tuba={session.game.tuba}
+    selected={session.selected}
+    on.pick={session.select(value)}
+  />
+}
 
-  live selected: Text? = session.selected.map(musician => "{musician}")
+pub view Outline(chain: Chain, tuba: Size, selected: Size?, on.pick: Size) {
+  // A musician who gains a follower has to be open too, so they all are.
+  live everyone = List.filled_by(chain.guides.size, musician => "{musician}")
+
+  live selected_id: Text? = selected.map(musician => "{musician}")
+
+  // The arrow keys work from the field, so the focus goes there.
+  fn pick(id: Str) {
+    on.pick(id.to_int() else panic("an id is a musician"))
+    Window.focus("field")
+  }
 
   <section class="lineup">
     <h3>"Who follows whom"</h3>
     <tree_view.Tree
-      key={session.inning}
-      items={[branch(@chain, leader, session.game.tuba)]}
+      items={[branch(chain, leader, tuba)]}
       label="Who follows whom"
-      selected={@selected}
+      selected={@selected_id}
       open={@everyone}
       selects_branches={true}
       on.select={pick(value)}
@@ -42,10 +57,4 @@ fn branch(chain: Chain, head: Size, tuba: Size) -> Item {
   }
 
   Item { id: "{head}", label: name_of(head), detail: instrument_of(head, tuba).title, children }
-}
-
-// The arrow keys aim from the field, so the focus goes there.
-fn pick(id: Str) {
-  session.select(id.to_int() else panic("an id is a musician"))
-  Window.focus("field")
 }

@@ -1,6 +1,8 @@
 // A line score, with a button for each inning.
 import ./scores
 import ./session
+import ./usher
+import ./workshop
 
 pub view Scoreboard() {
   <nav aria-label="Innings">
@@ -8,8 +10,8 @@ pub view Scoreboard() {
       <button
         class="plain"
         aria-label="Inning {inning + 1}, {medal.words}"
-        aria-current={if inning == session.inning { "step" }}
-        on.click={session.go_to(inning)}
+        aria-current={if inning == session.inning and not workshop.is_open { "step" }}
+        on.click={usher.go_to_inning(inning)}
       >
         <span class="inning">"{inning + 1}"</span>
         <span class="medal medal-{medal.name}">{medal.mark}</span>

@@ -58,3 +58,40 @@ fn last_square(coordinates: Str) -> (Int, Int) {
   numbers = coordinates.words().list().filter_map(word => word.to_int())
   (numbers[numbers.size - 2] / 100, numbers[numbers.size - 1] / 100)
 }
+
+// In the editor, squares are counted from 1, as their labels count them.
+pub fn plot(column: Int, row: Int) -> Text {
+  css(".plot[aria-label^='Column {column}, row {row}:']")
+}
+
+// Takes up a tool, and clicks on these squares.
+pub fn use_tool(tab: BrowserTab, tool: Str, squares: [(Int, Int)]) {
+  tab.click(tool)
+  for (column, row) in squares { tab.click(plot(column, row)) }
+}
+
+pub fn make_from(tab: BrowserTab, inning: Int) {
+  tab.click(css("nav [aria-label^='Inning {inning},']"))
+  tab.click("Make a puzzle")
+}
+
+// All that's drawn of a layout.
+pub data Drawn {
+  places: List<(Int, Int)>,
+  links: Text,
+  tuba: (Int, Int),
+  ring: (Int, Int),
+  fences: Int,
+  mascots: Int,
+}
+
+pub fn drawn(tab: BrowserTab) -> Drawn {
+  Drawn {
+    places: drawn_places(tab),
+    links: drawn_links(tab),
+    tuba: place_of(tab, ".plays-tuba"),
+    ring: place_of(tab, "#mark"),
+    fences: tab.count(css(".fence")),
+    mascots: tab.count(css(".mascot")),
+  }
+}

@@ -38,8 +38,7 @@ pub live preview: Forecast? = @play.preview()
 
 pub fn select(musician: Size) {
   if @game.outcome() != :in_play or musician >= @game.band.size() { return }
-  parade.cut_short()
-  deselect()
+  settle()
   @play.select(musician)
 }
 
@@ -49,6 +48,12 @@ pub fn deselect() {
   @play.deselect()
   @report = none
   @setback = none
+}
+
+// Ends whatever is under way, and leaves the game as it stands.
+pub fn settle() {
+  parade.cut_short()
+  deselect()
 }
 
 pub fn take_hold(musician: Size, hold: Grip) {
@@ -99,8 +104,7 @@ fn suggest(command: Command) {
 }
 
 pub fn undo_command() {
-  parade.cut_short()
-  deselect()
+  settle()
   @play.undo()
 }
 
@@ -111,7 +115,6 @@ pub fn go_to(next: Size) {
 }
 
 fn begin(next: Size) {
-  parade.cut_short()
-  deselect()
+  settle()
   @play = Play(next)
 }

@@ -19,32 +19,30 @@ pub view Stage() {
 
   game = session.game
 
-  <div
-    id="field"
-    role="group"
-    aria-label="The field"
-    tabindex="0"
-    on.keydown.enter.prevent={session.confirm()}
-  >
-    <svg viewBox="{picture_left} {picture_top} {picture_width} {picture_height}">
-      <Scenery is_cheering={session.outcome == :caught}/>
-      <Mark game={game}/>
-      if session.outcome == :in_play { <Flight game={game}/> }
-      if session.selected is some(head) { <Branch band={game.band} head={head}/> }
-      if session.preview is some(forecast) { <Trails forecast={forecast}/> }
-      <Obstacles field={game.band.field}/>
-      <Formation poses={@poses} tuba={game.tuba} preview={session.preview}/>
-      <Ball key={session.inning} game={game} outcome={session.outcome}/>
-      match session.outcome {
-        :caught => {
-          <Confetti from={middle_of(game.mark).plus(10.0, -50.0)}/>
-          <Banner words="OOM-PAH!"/>
-        }
-        :dropped => <Banner words="THUD."/>
-        :in_play => {}
+  <Picture aria-label="The field" on.keydown.enter.prevent={session.confirm()}>
+    <Scenery is_cheering={session.outcome == :caught}/>
+    <Mark game={game}/>
+    if session.outcome == :in_play { <Flight game={game}/> }
+    if session.selected is some(head) { <Branch band={game.band} head={head}/> }
+    if session.preview is some(forecast) { <Trails forecast={forecast}/> }
+    <Obstacles field={game.band.field}/>
+    <Formation poses={@poses} tuba={game.tuba} preview={session.preview}/>
+    <Ball key={session.inning} game={game} outcome={session.outcome}/>
+    match session.outcome {
+      :caught => {
+        <Confetti from={middle_of(game.mark).plus(10.0, -50.0)}/>
+        <Banner words="OOM-PAH!"/>
       }
-      if not parade.is_marching { <Controls/> }
-      if session.preview is some(forecast) { <Ghosts forecast={forecast} tuba={game.tuba}/> }
-    </svg>
+      :dropped => <Banner words="THUD."/>
+      :in_play => {}
+    }
+    if not parade.is_marching { <Controls/> }
+    if session.preview is some(forecast) { <Ghosts forecast={forecast} tuba={game.tuba}/> }
+  </Picture>
+}
+
+pub view Picture(children: view(), ...div) {
+  <div id="field" role="group" tabindex="0" ...>
+    <svg viewBox="{picture_left} {picture_top} {picture_width} {picture_height}">children()</svg>
   </div>
 }

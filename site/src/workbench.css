@@ -1,0 +1,20 @@
+section { display: grid; gap: 0.4rem }
+p { margin: 0 }
+strong { color: var(--alarm) }
+
+input {
+  width: 100%;
+  background: var(--panel);
+  color: var(--chalk);
+  font: 700 1.15rem var(--font-sans);
+}
+
+button { background: var(--panel) }
+button:hover:enabled { background: #323d78 }
+
+.tools { display: grid; grid-template-columns: repeat(4, minmax(0, 1fr)); gap: 0.4rem }
+.tools button { flex-direction: column; gap: 0.15rem; height: auto; padding: 0.4rem 0; font-size: 0.82rem }
+.tools button[aria-pressed="true"] { background: var(--brass); color: var(--ink) }
+
+.buttons { display: flex; flex-wrap: wrap; gap: 0.4rem }
+.buttons button { flex: auto }

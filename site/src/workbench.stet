@@ -1,0 +1,95 @@
+// The editor's panels: the title, the tools, and the caption that says how to use them.
+import icons { Icon }
+import ./caption { Strip }
+import ./change { piece_at }
+import ./design { Design }
+import ./draft { Draft }
+import ./layout { Layout }
+import ./lineup { Outline }
+import ./roster { mention }
+import ./tool { Tool }
+import ./workshop
+
+pub view Heading(design: Design) {
+  <section class="briefing">
+    <p class="eyebrow">"Editing"</p>
+    <input
+      aria-label="Title"
+      placeholder="Untitled"
+      autocomplete="off"
+      value="{design.title}"
+      on.input={workshop.retitle(value)}
+    />
+  </section>
+}
+
+pub view Advice(layout: Layout) {
+  <Strip>
+    if workshop.objection is some(words) {
+      <strong>"Not allowed."</strong>
+      " {words}"
+    } else if workshop.held is some(square) and piece_at(layout, square) is some(piece) {
+      name: Text = match piece {
+        :musician(musician) => mention(musician, layout.tuba)
+        :fence => "the fence"
+        :mascot => "the mascot"
+        :ring => "the ring"
+      }
+      if workshop.tool == :guide { "Pick a guide for {name}." } else { "Pick a square for {name}." }
+    } else {
+      {workshop.tool.advice}
+    }
+  </Strip>
+}
+
+pub view Toolbox(draft: Draft) {
+  band = draft.design.layout.band
+
+  <section>
+    <div class="tools" role="group" aria-label="Tools">
+      for tool in Tool.all {
+        <button aria-pressed={workshop.tool == tool} on.click={workshop.choose(tool)}>
+          <ToolIcon tool={tool}/>
+          {tool.label}
+        </button>
+      }
+    </div>
+    <div class="buttons">
+      <button disabled={not draft.can_undo()} on.click={workshop.undo_change()}>
+        <Icon name={icons.undo_2}/>
+        "Undo"
+      </button>
+      <button
+        disabled={band.field.fences.is_empty() and band.field.mascots.is_empty()}
+        on.click={workshop.apply(:clear_obstacles)}
+      >
+        <Icon name={icons.brush_cleaning}/>
+        "Clear obstacles"
+      </button>
+      <button on.click={workshop.close()}><Icon name={icons.check}/>"Done"</button>
+    </div>
+  </section>
+  <Outline
+    chain={band.chain}
+    tuba={draft.design.layout.tuba}
+    selected={none}
+    on.pick={workshop.press(band.squares[value])}
+  />
+}
+
+view ToolIcon(tool: Tool) {
+  <Icon
+    name={
+      match tool {
+        :move => icons.move
+        :ring => icons.crosshair
+        :guide => icons.spline
+        :tuba => icons.megaphone
+        :musician => icons.user_plus
+        :fence => icons.fence
+        :mascot => icons.bird
+        :remove => icons.eraser
+      }
+    }
+  />
+}

@@ -1,0 +1,97 @@
+// The editor's state: the puzzle that's being made, and what the maker has in hand.
+import ./change { Change }
+import ./design { Design, Title }
+import ./draft { Draft }
+import ./grid { Square }
+import ./tool { Tool }
+
+// The pointer that's down on the field, and the square that it went down on.
+pub data Drag { pointer: Int, from: Square }
+
+// The editor is open while there's a draft.
+pub var draft: Draft? = none
+pub var tool = Tool.move
+pub var cursor = Square { column: 0, row: 0 }
+
+// The square that the first of two presses picked.
+pub var held: Square? = none
+pub var drag: Drag? = none
+
+// Why the latest edit was refused, until the maker turns to something else.
+pub var objection: Text? = none
+
+pub live is_open = @draft is not none
+
+// Where the move or the guide's arrow that's under way begins.
+pub live anchor: Square? = if @drag is some(begun) { begun.from } else { @held }
+
+pub fn open(id: Str, design: Design) {
+  let_go()
+  @draft = Draft(id, design)
+  @tool = :move
+  @cursor = design.layout.mark
+}
+
+pub fn close() { @draft = none }
+
+pub fn let_go() {
+  @held = none
+  @drag = none
+  @objection = none
+}
+
+pub fn choose(next: Tool) {
+  let_go()
+  @tool = next
+}
+
+pub fn point_at(square: Square) { @cursor = square }
+
+pub fn press(square: Square) {
+  current = @draft else return
+  first = @held
+  let_go()
+  @cursor = square
+  gesture = @tool.press(current.design.layout, first, square) catch refusal {
+    @objection = refusal.words()
+    return
+  }
+
+  match gesture {
+    :hold => @held = square
+    :let_go => {}
+    :make(change) => apply(change)
+  }
+}
+
+pub fn begin_drag(pointer: Int, from: Square) {
+  @drag = Drag { pointer, from }
+  @cursor = from
+}
+
+// A pointer that comes up where it went down is a press, and one that's off the field does nothing.
+pub fn end_drag(to: Square?) {
+  Drag { from, .. } = @drag.take() else return
+  square = to else return
+  if square == from { press(square) } else { apply(@tool.drag(from, square)) }
+}
+
+pub fn apply(change: Change) {
+  let_go()
+  edit current = @draft else return
+  current.apply(change) catch refusal { @objection = refusal.words() }
+}
+
+pub fn undo_change() {
+  let_go()
+  if edit @draft is some(current) { current.undo() }
+}
+
+pub fn retitle(typed: Str) {
+  let_go()
+  edit current = @draft else return
+  match Title.of(typed) {
+    some(title) => current.retitle(title)
+    none => @objection = "A title has 40 characters at most."
+  }
+}
