@@ -41,7 +41,7 @@ main {
   .before { grid-area: 1 / 2; gap: 0.5rem }
   .after { grid-area: 2 / 2; padding-bottom: calc(var(--caption-height) + 2rem) }
 
-  .ballpark > :global(*) { position: sticky; border-radius: 14px }
+  .ballpark > :global(:is(#field, .caption)) { position: sticky; border-radius: 14px }
   .ballpark > :global(#field) { grid-area: 1 / 1 / 3 / 2; align-self: start; top: 0.5rem }
 
   .ballpark > :global(.caption) {

@@ -1,6 +1,7 @@
 // Catch It in the Tuba. This file lays out the page.
 import ./caption { Caption }
 import ./dugout { Briefing, Commands }
+import ./editor_keys
 import ./keys
 import ./lineup { Lineup }
 import ./lobby { Lobby }
@@ -25,7 +26,7 @@ claim never uses Scorecard.score except [scores.record]
 claim never uses Storage.set except [scores.record, music.toggle]
 
 view Page() {
-  <main class="dark" on.keydown={if not workshop.is_open { keys.press(event) }}>
+  <main class="dark" on.keydown={press(event)}>
     <div class="before">
       <Masthead/>
       <Scoreboard/>
@@ -54,4 +55,11 @@ view Page() {
       }
     </div>
   </main>
+}
+
+fn press(event: KeyEvent) {
+  match workshop.draft {
+    some(draft) => editor_keys.press(event, draft.design.layout)
+    none => keys.press(event)
+  }
 }

@@ -1,6 +1,7 @@
 // The rules, in a dialog.
 import widgets/dialog { Dialog }
 import widgets/shortcuts { KeyCaps }
+import ./editor_keys
 import ./keys
 
 pub view Help(on.close) {
@@ -17,6 +18,12 @@ pub view Help(on.close) {
         "A number picks a musician, the arrows aim, and " <KeyCaps keys="enter"/> " marches."
       </p>
       <shortcuts.Sheet commands={keys.general}/>
+      <h3>"Making a puzzle"</h3>
+      <p class="muted">
+        "Pick a tool, and then a square. On a keyboard, the arrows move the cursor, a number takes "
+        "it to a musician, and " <KeyCaps keys="enter"/> " uses the tool."
+      </p>
+      <shortcuts.Sheet commands={editor_keys.general}/>
       <button class="primary" on.click={on.close()}>"Play ball"</button>
     </div>
   </Dialog>

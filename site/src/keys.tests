@@ -2,13 +2,9 @@ import test_tabs { BrowserTab, css, open_tab, role, wait }
 import ./commentary { describe_command }
 import ./innings { puzzles }
 import ./march
-import ./screen { select, status, watch }
+import ./screen { press_all, select, status, watch }
 
 with test_tabs
-
-fn press_all(tab: BrowserTab, keys: Str) {
-  for key in keys.words() { tab.press(key) }
-}
 
 test "an inning can be won, and the next begun, with the keyboard alone" {
   tab = open_tab("/")

@@ -22,6 +22,10 @@ pub fn let_think(tab: BrowserTab) {
   expect becomes_true(10s, () => not tab.screen().lower_ascii().contains("thinking"))
 }
 
+pub fn press_all(tab: BrowserTab, keys: Str) {
+  for key in keys.words() { tab.press(key) }
+}
+
 pub fn select(tab: BrowserTab, number: Int) { tab.click(handle(number)) }
 
 pub fn handle(number: Int) -> Text { css(".handle[aria-label^='No. {number},']") }

@@ -16,5 +16,18 @@ button:hover:enabled { background: #323d78 }
 .tools button { flex-direction: column; gap: 0.15rem; height: auto; padding: 0.4rem 0; font-size: 0.82rem }
 .tools button[aria-pressed="true"] { background: var(--brass); color: var(--ink) }
 
+@media (hover: hover) {
+  .tools button { position: relative }
+
+  .tools button::after {
+    content: attr(aria-keyshortcuts) / "";
+    position: absolute;
+    inset: 0.2rem 0.4rem auto auto;
+    opacity: 0.7;
+    font-size: 0.68rem;
+    text-transform: uppercase;
+  }
+}
+
 .buttons { display: flex; flex-wrap: wrap; gap: 0.4rem }
 .buttons button { flex: auto }

@@ -48,7 +48,7 @@ pub view Toolbox(draft: Draft) {
   <section>
     <div class="tools" role="group" aria-label="Tools">
       for tool in Tool.all {
-        <button aria-pressed={workshop.tool == tool} on.click={workshop.choose(tool)}>
+        <button aria-pressed={workshop.tool == tool} aria-keyshortcuts={tool.letter} on.click={workshop.choose(tool)}>
           <ToolIcon tool={tool}/>
           {tool.label}
         </button>

@@ -1,6 +1,7 @@
 // The field as the editor shows it, on which every square takes presses.
 import ./ball { Mark }
 import ./change { piece_at }
+import ./editor_keys
 import ./formation { Formation }
 import ./grid { Square, column_count, row_count, square_at }
 import ./layout { Layout }
@@ -13,7 +14,7 @@ import ./stage { Picture }
 import ./workshop
 
 pub view Worksite(layout: Layout) {
-  <Picture aria-label="The field, to edit" autofocus>
+  <Picture aria-label="The field, to edit" autofocus on.keydown={editor_keys.press_on_field(event, layout)}>
     <Scenery is_cheering={false}/>
     <Mark game={layout.start(1)}/>
     if workshop.anchor is some(from) { <Tether from={from}/> }
@@ -24,6 +25,7 @@ pub view Worksite(layout: Layout) {
     }
     <Cursor/>
   </Picture>
+  <p class="whereabouts sr-only" aria-live="polite">{describe(layout, workshop.cursor)}</p>
 }
 
 // Lights the square that's held, with a line to where the maker is pointing.
@@ -54,7 +56,7 @@ view Plot(layout: Layout, square: Square) {
 
   at = middle_of(square)
 
-  // allow(a11y): the keyboard moves a cursor over the squares.
+  // allow(a11y): the keyboard moves a cursor over the squares, in editor_keys.stet.
   <rect
     class="plot"
     role="button"

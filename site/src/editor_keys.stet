@@ -1,0 +1,65 @@
+// The keyboard, while the editor is open.
+import widgets/shortcuts { Command }
+import ./grid { Direction }
+import ./layout { Layout }
+import ./tool { Tool }
+import ./workshop
+
+pub type Shortcut = choose(Tool) | find(Size) | step(Direction) | use_tool | remove | let_go | undo
+
+var listener = shortcuts.Listener()
+
+pub const general: List<Command<Shortcut>> = Tool.all.map(tool => Command {
+  id: Shortcut.choose(tool),
+  label: tool.label,
+  keys: tool.letter,
+})
+  + [
+    Command { id: Shortcut.let_go, label: "Let go", keys: "escape" },
+    Command { id: Shortcut.undo, label: "Undo", keys: "u" },
+  ]
+
+// These have other jobs when the focus is anywhere else.
+const on_field: List<Command<Shortcut>> = Direction.all.map(way => Command {
+  id: Shortcut.step(way),
+  label: "Step",
+  keys: way.name,
+})
+  + [
+    Command { id: Shortcut.use_tool, label: "Use the tool", keys: "enter" },
+    Command { id: Shortcut.use_tool, label: "Use the tool", keys: "space" },
+    Command { id: Shortcut.remove, label: "Remove", keys: "delete" },
+    Command { id: Shortcut.remove, label: "Remove", keys: "backspace" },
+  ]
+
+pub fn press(event: KeyEvent, layout: Layout) {
+  var commands = general + [Command { id: Shortcut.undo, label: "Undo", keys: "mod+z" }]
+  for musician in 0..layout.band.size() {
+    commands.push(Command { id: :find(musician), label: "Find", keys: "{musician + 1}" })
+  }
+
+  if @listener.press(event, commands) is some(shortcut) { run(shortcut, layout) }
+}
+
+pub fn press_on_field(event: KeyEvent, layout: Layout) {
+  shortcut = @listener.press(event, on_field) else return
+  if shortcut is :step(_) or not event.repeat { run(shortcut, layout) }
+}
+
+fn run(shortcut: Shortcut, layout: Layout) {
+  match shortcut {
+    :choose(tool) => {
+      workshop.choose(tool)
+      Window.focus("field")
+    }
+    :find(musician) => {
+      workshop.point_at(layout.band.squares[musician])
+      Window.focus("field")
+    }
+    :step(way) => if workshop.cursor.next(way) is some(square) { workshop.point_at(square) }
+    :use_tool => workshop.press(workshop.cursor)
+    :remove => workshop.apply(:remove(workshop.cursor))
+    :let_go => workshop.let_go()
+    :undo => workshop.undo_change()
+  }
+}
