@@ -79,6 +79,11 @@ pub fn make_from(tab: BrowserTab, inning: Int) {
   tab.click("Make a puzzle")
 }
 
+pub fn par(tab: BrowserTab) -> Text {
+  let_think(tab)
+  tab.texts(css(".briefing .par")).join("")
+}
+
 // All that's drawn of a layout.
 pub data Drawn {
   places: List<(Int, Int)>,

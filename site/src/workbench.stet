@@ -8,11 +8,12 @@ import ./layout { Layout }
 import ./lineup { Outline }
 import ./roster { mention }
 import ./tool { Tool }
+import ./umpire { Par }
 import ./workshop
 
 pub view Heading(design: Design) {
   <section class="briefing">
-    <p class="eyebrow">"Editing"</p>
+    <p class="eyebrow" role="status">"Editing · " <Par layout={design.layout}/></p>
     <input
       aria-label="Title"
       placeholder="Untitled"

@@ -1,0 +1,46 @@
+// Works out the par of made puzzles, in workers, so that the page goes on answering.
+import worker
+import ./commentary { no_worker_words }
+import ./layout { Layout }
+import ./verdict { Verdict, Verdicts }
+
+var verdicts = Verdicts()
+var has_no_worker = false
+
+// It's none until a search of this layout has ended.
+pub fn verdict_on(layout: Layout) -> Verdict? { @verdicts.find(layout) }
+
+// Returns none if the search couldn't be started.
+pub fn judge(layout: Layout) -> Verdict? {
+  if verdict_on(layout) is some(known) { return known }
+  @has_no_worker = false
+  found = await worker.run(() => Verdict(layout))
+  match found {
+    some(verdict) => @verdicts.add(verdict)
+    none => @has_no_worker = true
+  }
+
+  found
+}
+
+// A layout's par, in words. The search stops if the layout changes, or this is no longer drawn.
+pub view Par(layout: Layout) {
+  live chart = layout.chart()
+
+  task search {
+    restart on @chart
+
+    _ = await judge(layout)
+  }
+
+  <span class="par">
+    match verdict_on(layout) {
+      some(verdict) => if verdict.par() is some(par) {
+        "Par {par}"
+      } else {
+        "No catch in four commands or fewer"
+      }
+      none => if @has_no_worker { "{no_worker_words}" } else { "Thinking…" }
+    }
+  </span>
+}
