@@ -9,20 +9,21 @@ import ./masthead { Masthead }
 import ./music
 import ./play { Play }
 import ./scoreboard { Scoreboard }
-import ./scorecard { Scorecard }
+import ./scorecard { MadeCard, Scorecard }
 import ./scores
 import ./stage { Stage }
 import ./workbench { Advice, Heading, Toolbox }
 import ./workshop
 import ./worksite { Worksite }
 
-// A score is only recorded for the inning in which a command has just been given.
+// A score is only recorded for the puzzle in which a command has just been given.
 claim before scores.record(scored) {
   any Play.confirm(played) returned some(_) { identical(played, scored) }
 }
 
 // There's no other way to score, and the only other thing that's saved is the choice of sound.
 claim never uses Scorecard.score except [scores.record]
+claim never uses MadeCard.score except [scores.record]
 claim never uses Storage.set except [scores.record, music.toggle]
 
 view Page() {
@@ -40,7 +41,7 @@ view Page() {
     <div class="ballpark">
       if workshop.draft is some(draft) {
         <Worksite layout={draft.design.layout}/>
-        <Advice layout={draft.design.layout}/>
+        <Advice draft={draft}/>
       } else {
         <Stage/>
         <Caption/>

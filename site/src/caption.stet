@@ -42,11 +42,11 @@ view NextStep() {
 }
 
 view Praise() {
-  (used, par) = (session.game.commands.size, session.puzzle.par())
+  (used, par) = (session.game.commands.size, session.challenge.par())
 
   <strong>"Caught in {used.with_noun("command", "commands")}!"</strong>
   if used <= par { " That's par, and a star." } else { " Do it in {par} for a star." }
-  if session.next_inning is none {
+  if session.inning is not none and session.next_inning is none {
     " That's the ball game: all {scores.catches} caught, with {scores.stars.with_noun("star", "stars")}."
   }
 }

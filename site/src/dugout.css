@@ -2,7 +2,7 @@ section { display: grid; gap: 0.5rem }
 h2, p { margin: 0 }
 
 .briefing { gap: 0.2rem }
-h2 { font-size: 1.45rem; color: var(--chalk) }
+h2 { font-size: 1.45rem; color: var(--chalk); white-space: pre-wrap; overflow-wrap: anywhere }
 .tip { color: var(--soft); line-height: 1.45 }
 
 ol {

@@ -1,13 +1,34 @@
-// The panel beside the field: this inning's puzzle, and the commands that have been given.
+// The panel beside the field: the puzzle, and the commands that have been given.
 import icons { Icon }
 import ./commentary { describe_command }
+import ./innings { puzzles }
+import ./scoreboard { Award }
 import ./session
+import ./umpire { Par }
+import ./usher
 
 pub view Briefing() {
   <section class="briefing">
-    <p class="eyebrow">"Inning {session.inning + 1} · Par {session.puzzle.par()}"</p>
-    <h2>{session.puzzle.title}</h2>
-    <p class="tip">{session.puzzle.tip}</p>
+    match session.challenge {
+      :inning(inning) => {
+        puzzle = puzzles[inning]
+        <p class="eyebrow">"Inning {inning + 1} · Par {puzzle.par()}"</p>
+        <h2>{puzzle.title}</h2>
+        <p class="tip">{puzzle.tip}</p>
+      }
+      :made(made) => {
+        <p class="eyebrow">
+          "Made puzzle · " <Par layout={made.verdict.layout}/> <Award layout={made.verdict.layout}/>
+        </p>
+        <h2>{made.design().name()}</h2>
+        <div class="buttons">
+          <button on.click={usher.edit_puzzle(made.id, made.design())}>
+            <Icon name={icons.pencil}/>
+            "Edit"
+          </button>
+        </div>
+      }
+    }
   </section>
 }
 

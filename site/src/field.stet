@@ -1,9 +1,11 @@
 // What stands in the band's way.
+import json { Json }
 import ./grid { Direction, Square }
 
 pub type Obstacle = wall | fence | mascot
 
 pub data Field { fences: List<Square> = [], mascots: List<Square> = [] }
+Field is Json
 
 pub fn Field.is_open(self, square: Square) -> Bool {
   not @fences.has(square) and not @mascots.has(square)

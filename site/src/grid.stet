@@ -9,6 +9,13 @@ pub type Row = Int where 0 <= it < row_count
 // Columns count from the left, and rows from the top.
 pub data Square { column: Column, row: Row }
 
+// It's written as a pair, which keeps a link short.
+pub Square is StandIn {
+  fn stand_in(self) -> (Column, Row) { (@column, @row) }
+
+  fn from_stand_in(take pair: (Column, Row)) -> Square? { Square { column: pair.0, row: pair.1 } }
+}
+
 pub table Direction | across: Int | downward: Int {
   up                | 0           | -1
   down              | 0           | 1

@@ -1,5 +1,6 @@
 // A puzzle's starting position. Edits, saved puzzles and links all begin as charts, and only
 // `Layout.of` turns a chart into something that the page can show.
+import json { Json }
 import ./band { Band, are_distinct }
 import ./chain { Chain, leader }
 import ./field { Field }
@@ -14,6 +15,7 @@ pub data Chart {
   tuba: Size,
   mark: Square,
 }
+Chart is Json
 
 pub table Fault    | words: Str {
   too_few          | "A band needs at least two musicians."

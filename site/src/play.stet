@@ -1,17 +1,16 @@
-// The inning on show, and the command that the player is thinking about. The page keeps one of
+// The puzzle on show, and the command that the player is thinking about. The page keeps one of
 // these in a var, so no handler can break its claims.
+import ./challenge { Challenge }
 import ./forecast { Forecast }
 import ./game { Game, is_one_command_on }
-import ./innings { puzzles }
 import ./march { Beat, Command }
 import ./one_outcome { are_alike, marches_end_alike }
-import ./puzzle { Puzzle }
 
 // The pointer that's holding the selected musician, and where it took hold.
 pub data Grip { pointer: Int, x: F64, y: F64 }
 
 pub type Play {
-  pub readonly inning: Size,
+  pub readonly challenge: Challenge,
   pub readonly game: Game,
   // The game as it stood before each command, for Undo.
   earlier: List<Game>,
@@ -24,10 +23,9 @@ pub type Play {
   pub readonly glance: Command? = none,
   pub readonly grip: Grip? = none,
 }
-  claim @inning < puzzles.size
-  // The game is the one that the inning began with, changed only by the commands that it counts.
+  // The game is the one that the puzzle began with, changed only by the commands that it counts.
   claim every method {
-    @inning == old @inning
+    identical(@challenge, old @challenge)
       and identical(game_at(@earlier, @game, 0), game_at(old @earlier, old @game, 0))
   }
   claim every i, before in @earlier { is_one_command_on(before, game_at(@earlier, @game, i + 1)) }
@@ -54,17 +52,14 @@ spec fn game_at(earlier: [Game], latest: Game, commands: Int) -> Game {
   if commands < earlier.size { earlier[commands] } else { latest }
 }
 
-pub fn Play.new(inning: Size) -> Play {
-  require inning < puzzles.size
-  claim result.inning == inning and result.earlier.is_empty()
-  claim any Puzzle.start(puzzle) returned first {
-    puzzle == puzzles[inning] and identical(result.game, first)
+pub fn Play.new(challenge: Challenge) -> Play {
+  claim identical(result.challenge, challenge) and result.earlier.is_empty()
+  claim any Challenge.start(started) returned first {
+    identical(started, challenge) and identical(result.game, first)
   }
 
-  Play { inning, game: puzzles[inning].start(), earlier: [] }
+  Play { challenge, game: challenge.start(), earlier: [] }
 }
-
-pub fn Play.puzzle(self) -> Puzzle { puzzles[@inning] }
 
 pub fn Play.select(edit self, musician: Size) {
   // Nothing is left over from the last selection, even if it was of her.

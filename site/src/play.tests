@@ -1,4 +1,5 @@
 import ./grid { Direction }
+import ./innings { puzzles }
 import ./march { Steps }
 
 type Member = Size where it < 10
@@ -8,7 +9,7 @@ test "after any commands and undos, the game is a replay of the commands that st
   moves: List<Move>,
 ) {
   for inning, puzzle in puzzles {
-    var play = Play(inning), standing = List<Command>()
+    var play = Play(:inning(inning)), standing = List<Command>()
     for move in moves {
       match move {
         :give(musician, direction, steps) => {
@@ -40,7 +41,7 @@ fn drummer(direction: Direction, steps: Steps) -> Command {
 }
 
 test "a glance is given in place of the aim, which comes back when the glance ends" {
-  var play = Play(0)
+  var play = Play(:inning(0))
   play.select(2)
   play.aim_at(drummer(:right, 1))
   play.glance_at(drummer(:down, 1))
@@ -51,7 +52,7 @@ test "a glance is given in place of the aim, which comes back when the glance en
 }
 
 test "an aim doesn't outlast an undo" {
-  var play = Play(0)
+  var play = Play(:inning(0))
   play.select(2)
   play.aim_at(drummer(:right, 1))
   play.undo()

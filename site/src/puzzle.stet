@@ -6,7 +6,7 @@ import ./march { Command, Steps }
 import ./sketch
 
 // The ball stays up for this many more commands than the shortest answer needs.
-const spare_commands = 1
+pub const spare_commands = 1
 
 pub data Puzzle {
   title: Text,

@@ -1,10 +1,8 @@
 import test_tabs { BrowserTab, css, open_tab, wait }
 import ./innings { puzzles }
-import ./screen { begin_order, drawn_links, drawn_places, order, place_of, status }
+import ./screen { begin_order, drawn_links, drawn_places, medals, order, place_of, status }
 
 with test_tabs
-
-fn medals(tab: BrowserTab) -> Text { tab.texts(css(".medal")).join("") }
 
 fn heading(tab: BrowserTab) -> Text { tab.texts(css(".eyebrow")).join("") }
 

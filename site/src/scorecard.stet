@@ -1,8 +1,10 @@
 // The player's best catch in each puzzle.
 import json { Json }
 import ./innings
+import ./layout { Chart }
 import ./play { Play }
 import ./puzzle { Puzzle }
+import ./verdict { Verdict }
 
 pub table Medal | mark: Str | words: Str {
   unplayed      | "·"       | "not caught yet"
@@ -14,22 +16,23 @@ pub table Medal | mark: Str | words: Str {
 pub data Scorecard { fewest: Map<Text, Int> = Map() }
 Scorecard is Json
 
-// Does nothing unless the ball has been caught.
+// Does nothing unless the ball has been caught in one of the innings.
 pub fn Scorecard.score(edit self, play: Play) {
   spec game = play.game
-  spec title = innings.puzzles[play.inning].title
-  claim if game.band.squares[game.tuba] == game.mark {
+  claim if play.challenge is :inning(inning) and game.band.squares[game.tuba] == game.mark {
+    title = innings.puzzles[inning].title
     @fewest.get(title) == min(game.commands.size, (old @fewest).get(title) else game.commands.size)
+      // No other inning gains, loses or changes a score.
+      and every other: Text {
+        other == title or @fewest.get(other) == (old @fewest).get(other)
+      }
   } else {
     identical(self, old self)
   }
 
-  // No other inning gains, loses or changes a score.
-  claim every other: Text {
-    other == title or @fewest.get(other) == (old @fewest).get(other)
+  if play.challenge is :inning(inning) and play.game.outcome() == :caught {
+    @record(innings.puzzles[inning].title, play.game.commands.size)
   }
-
-  if play.game.outcome() == :caught { @record(play.puzzle().title, play.game.commands.size) }
 }
 
 fn Scorecard.record(edit self, title: Str, commands: Int) {
@@ -41,8 +44,12 @@ fn Scorecard.record(edit self, title: Str, commands: Int) {
 }
 
 pub fn Scorecard.medal(self, puzzle: Puzzle) -> Medal {
-  commands = @fewest.get(puzzle.title) else return :unplayed
-  if commands <= puzzle.par() { :at_par } else { :caught }
+  medal_for(@fewest.get(puzzle.title), puzzle.par())
+}
+
+fn medal_for(best: Int?, par: Size) -> Medal {
+  commands = best else return :unplayed
+  if commands <= par { :at_par } else { :caught }
 }
 
 // The first puzzle from `start` on that hasn't been caught, going round to the beginning.
@@ -53,4 +60,30 @@ pub fn Scorecard.next_uncaught(self, puzzles: [Puzzle], start: Size) -> Size? {
   }
 
   none
+}
+
+// The same for made puzzles. A score belongs to the exact layout, whatever its title.
+pub data MadeCard { fewest: Map<Chart, Int> = Map() }
+MadeCard is Json
+
+pub fn MadeCard.score(edit self, play: Play) {
+  spec game = play.game
+  claim if play.challenge is :made(made) and game.band.squares[game.tuba] == game.mark {
+    chart = made.verdict.layout.chart()
+    @fewest.get(chart) == min(game.commands.size, (old @fewest).get(chart) else game.commands.size)
+      and every other: Chart {
+        other == chart or @fewest.get(other) == (old @fewest).get(other)
+      }
+  } else {
+    identical(self, old self)
+  }
+
+  if play.challenge is :made(made) and play.game.outcome() == :caught {
+    (chart, commands) = (made.verdict.layout.chart(), play.game.commands.size)
+    @fewest[chart] = min(commands, @fewest.get(chart) else commands)
+  }
+}
+
+pub fn MadeCard.medal(self, verdict: Verdict) -> Medal {
+  medal_for(@fewest.get(verdict.layout.chart()), verdict.par() else return :unplayed)
 }

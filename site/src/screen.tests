@@ -30,6 +30,8 @@ pub fn select(tab: BrowserTab, number: Int) { tab.click(handle(number)) }
 
 pub fn handle(number: Int) -> Text { css(".handle[aria-label^='No. {number},']") }
 
+pub fn medals(tab: BrowserTab) -> Text { tab.texts(css(".medal")).join("") }
+
 pub fn status(tab: BrowserTab) -> Text { tab.texts(css(".caption [role=status]")).join("") }
 
 // The square, as (column, row), on which each musician is drawn.
@@ -77,6 +79,14 @@ pub fn use_tool(tab: BrowserTab, tool: Str, squares: [(Int, Int)]) {
 pub fn make_from(tab: BrowserTab, inning: Int) {
   tab.click(css("nav [aria-label^='Inning {inning},']"))
   tab.click("Make a puzzle")
+}
+
+// Inning 1 with its ring at (8, 6), where par is 2.
+pub fn make_case_one(tab: BrowserTab, title: Str) {
+  make_from(tab, 1)
+  tab.type("Title", title)
+  use_tool(tab, "Ring", [(8, 6)])
+  let_think(tab)
 }
 
 pub fn par(tab: BrowserTab) -> Text {

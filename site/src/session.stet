@@ -1,5 +1,6 @@
 // The game that's being played, and the command that the player is thinking about.
 import worker
+import ./challenge { Challenge }
 import ./forecast { Forecast }
 import ./game { Game, Outcome }
 import ./hint
@@ -12,20 +13,20 @@ import ./scores
 // Why there's no hint to show.
 pub type Setback = no_way | no_worker
 
-var play = Play(scores.card.next_uncaught(innings.puzzles, 0) else 0)
+var play = Play(opening())
 
 // What the latest command did, until the player turns to something else.
 pub var report: Forecast? = none
 pub var setback: Setback? = none
 pub live is_thinking = search_for_hint.running
 
-pub live inning: Size = @play.inning
+pub live challenge: Challenge = @play.challenge
+pub live inning: Size? = if @challenge is :inning(number) { number } else { none }
 pub live game: Game = @play.game
-pub live puzzle = @play.puzzle()
 
 // The ball doesn't land until the band has been seen to finish its march.
 pub live outcome: Outcome = if parade.is_marching { :in_play } else { @game.outcome() }
-pub live next_inning: Size? = scores.card.next_uncaught(innings.puzzles, @inning + 1)
+pub live next_inning: Size? = if @inning is some(number) { scores.card.next_uncaught(innings.puzzles, number + 1) } else { none }
 pub live can_undo = @play.can_undo()
 
 pub live selected: Size? = @play.selected
@@ -81,9 +82,9 @@ pub fn confirm() {
 pub fn ask_for_hint() {
   if @game.outcome() != :in_play or @is_thinking { return }
   deselect()
-  match hint.by_the_book(@game, @puzzle.solution()) {
+  match hint.by_the_book(@game, @challenge.solution()) {
     some(command) => suggest(command)
-    none => search_for_hint(@game, @puzzle.solution())
+    none => search_for_hint(@game, @challenge.solution())
   }
 }
 
@@ -108,13 +109,19 @@ pub fn undo_command() {
   @play.undo()
 }
 
-pub fn start_over() { begin(@inning) }
+pub fn start_over() { begin(@challenge) }
 
 pub fn go_to(next: Size) {
-  if next != @inning { begin(next) }
+  if next != @inning { begin(:inning(next)) }
 }
 
-fn begin(next: Size) {
+pub fn return_to_innings() {
+  if @inning is none { begin(opening()) } else { settle() }
+}
+
+fn opening() -> Challenge { :inning(scores.card.next_uncaught(innings.puzzles, 0) else 0) }
+
+pub fn begin(next: Challenge) {
   settle()
   @play = Play(next)
 }

@@ -1,5 +1,6 @@
-// Takes the player between the innings and the editor.
+// Takes the player between the innings, the editor and made puzzles.
 import page
+import ./challenge { Made }
 import ./design { Design }
 import ./session
 import ./workshop
@@ -10,7 +11,18 @@ pub fn go_to_inning(inning: Size) {
 }
 
 pub fn make_puzzle() {
-  layout = workshop.draft?.design.layout else session.puzzle.layout()
-  session.settle()
-  workshop.open(page.uuid(), Design { title: "", layout })
+  layout = workshop.draft?.design.layout else session.challenge.layout()
+  edit_puzzle(page.uuid(), Design { title: "", layout })
+}
+
+// The editor closes onto the innings, and never onto an older layout of its own puzzle.
+pub fn edit_puzzle(id: Str, design: Design) {
+  session.return_to_innings()
+  workshop.open(id, design)
+}
+
+pub fn play_puzzle(made: Made) {
+  workshop.close()
+  session.begin(:made(made))
+  Window.focus("field")
 }

@@ -9,8 +9,8 @@ input {
   font: 700 1.15rem var(--font-sans);
 }
 
-button { background: var(--panel) }
-button:hover:enabled { background: #323d78 }
+section button { background: var(--panel) }
+section button:hover:enabled { background: #323d78 }
 
 .tools { display: grid; grid-template-columns: repeat(4, minmax(0, 1fr)); gap: 0.4rem }
 .tools button { flex-direction: column; gap: 0.15rem; height: auto; padding: 0.4rem 0; font-size: 0.82rem }

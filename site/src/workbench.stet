@@ -4,16 +4,17 @@ import ./caption { Strip }
 import ./change { piece_at }
 import ./design { Design }
 import ./draft { Draft }
-import ./layout { Layout }
 import ./lineup { Outline }
 import ./roster { mention }
+import ./scoreboard { Award }
 import ./tool { Tool }
 import ./umpire { Par }
+import ./usher
 import ./workshop
 
 pub view Heading(design: Design) {
   <section class="briefing">
-    <p class="eyebrow" role="status">"Editing · " <Par layout={design.layout}/></p>
+    <p class="eyebrow" role="status">"Editing · " <Par layout={design.layout}/><Award layout={design.layout}/></p>
     <input
       aria-label="Title"
       placeholder="Untitled"
@@ -24,7 +25,9 @@ pub view Heading(design: Design) {
   </section>
 }
 
-pub view Advice(layout: Layout) {
+pub view Advice(draft: Draft) {
+  layout = draft.design.layout
+
   <Strip>
     if workshop.objection is some(words) {
       <strong>"Not allowed."</strong>
@@ -39,6 +42,10 @@ pub view Advice(layout: Layout) {
       if workshop.tool == :guide { "Pick a guide for {name}." } else { "Pick a square for {name}." }
     } else {
       {workshop.tool.advice}
+    }
+    view button() {
+      made = umpire.playable(draft.id, draft.design)
+      <button class="primary" disabled={made is none} on.click={if made is some(it) { usher.play_puzzle(it) }}>"Play"</button>
     }
   </Strip>
 }

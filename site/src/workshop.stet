@@ -10,6 +10,10 @@ pub data Drag { pointer: Int, from: Square }
 
 // The editor is open while there's a draft.
 pub var draft: Draft? = none
+
+// A draft that's closed keeps its Undo, in case the maker comes back to it after a game.
+var set_aside: Draft? = none
+
 pub var tool = Tool.move
 pub var cursor = Square { column: 0, row: 0 }
 
@@ -27,12 +31,20 @@ pub live anchor: Square? = if @drag is some(begun) { begun.from } else { @held }
 
 pub fn open(id: Str, design: Design) {
   let_go()
-  @draft = Draft(id, design)
+  close()
+  @draft = if @set_aside.take() is some(last) and last.id == id and last.design.is_same(design) {
+    last
+  } else {
+    Draft(id, design)
+  }
+
   @tool = :move
   @cursor = design.layout.mark
 }
 
-pub fn close() { @draft = none }
+pub fn close() {
+  if @draft.take() is some(last) { @set_aside = last }
+}
 
 pub fn let_go() {
   @held = none
