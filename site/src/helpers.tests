@@ -1,9 +1,12 @@
+import codec
+import json
 import random
 import ./band { Band }
 import ./chain { Chain }
 import ./field { Field }
 import ./game { Game }
 import ./grid { Direction, Square, column_count, row_count }
+import ./layout { Chart }
 import ./march { Command }
 import ./sketch
 
@@ -33,6 +36,11 @@ pub fn random_band(seed: u32, size: Size) -> Band {
   half = obstacles.size / 2
   field = Field { fences: obstacles[..half], mascots: obstacles[half..] }
   Band.of(field, squares[..size], chain) else panic("the squares are all different")
+}
+
+// A packed puzzle as someone who alters links might write it.
+pub fn forged(chart: Chart) -> Text {
+  codec.base64_url("\{\"title\":\"Forged\",\"chart\":{json.encode(chart)}}")
 }
 
 // Where everyone stands, as (column, row), in uniform order.
