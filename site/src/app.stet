@@ -1,4 +1,5 @@
 // Catch It in the Tuba. This file lays out the page.
+import widgets/dialog
 import ./caption { Caption }
 import ./dugout { Briefing, Commands }
 import ./editor_keys
@@ -11,6 +12,7 @@ import ./play { Play }
 import ./scoreboard { Scoreboard }
 import ./scorecard { MadeCard, Scorecard }
 import ./scores
+import ./shelf
 import ./stage { Stage }
 import ./workbench { Advice, Heading, Toolbox }
 import ./workshop
@@ -21,10 +23,13 @@ claim before scores.record(scored) {
   any Play.confirm(played) returned some(_) { identical(played, scored) }
 }
 
-// There's no other way to score, and the only other thing that's saved is the choice of sound.
+// Deleting a puzzle asks first.
+claim before shelf.remove(_) { dialog.confirm returned true }
+
+// There's no other way to score, and all else that's saved is made puzzles and the choice of sound.
 claim never uses Scorecard.score except [scores.record]
 claim never uses MadeCard.score except [scores.record]
-claim never uses Storage.set except [scores.record, music.toggle]
+claim never uses Storage.set except [scores.record, shelf.keep, shelf.remove, music.toggle]
 
 view Page() {
   <main class="dark" on.keydown={press(event)}>

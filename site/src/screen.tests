@@ -94,6 +94,13 @@ pub fn par(tab: BrowserTab) -> Text {
   tab.texts(css(".briefing .par")).join("")
 }
 
+// Opens My puzzles, and reads each row's title, par and medal.
+pub fn listed(tab: BrowserTab) -> List<Text> {
+  if not tab.is_visible(css(".library")) { tab.click("My puzzles") }
+  let_think(tab)
+  tab.texts(css(".library tbody tr")).map(row => row.cut_text(" Play Edit").0)
+}
+
 // All that's drawn of a layout.
 pub data Drawn {
   places: List<(Int, Int)>,

@@ -1,9 +1,34 @@
 // Takes the player between the innings, the editor and made puzzles.
 import page
+import router
+import widgets/dialog
 import ./challenge { Made }
 import ./design { Design }
 import ./session
+import ./shelf
 import ./workshop
+
+// The address names the puzzle that's being edited, so that a reload comes back to it.
+live editing: Text? = workshop.draft?.id
+
+task follow_address {
+  restart on router.fragment()
+
+  if router.arrival == :replaced { return }
+  if router.fragment().strip_prefix("edit=") is some(id) and shelf.find(id) is some(design) {
+    edit_puzzle(id, design)
+  }
+}
+
+task update_address {
+  restart on @editing
+
+  if @editing is some(id) {
+    router.replace("/#edit={id}")
+  } else if not router.fragment().is_empty() {
+    router.replace("/")
+  }
+}
 
 pub fn go_to_inning(inning: Size) {
   workshop.close()
@@ -15,14 +40,30 @@ pub fn make_puzzle() {
   edit_puzzle(page.uuid(), Design { title: "", layout })
 }
 
-// The editor closes onto the innings, and never onto an older layout of its own puzzle.
+// Edits the puzzle that's kept under this id. If there's none, `design` is kept there first.
 pub fn edit_puzzle(id: Str, design: Design) {
+  if shelf.find(id) is none { shelf.keep(id, design) }
+
+  // The editor closes onto the innings, and never onto an older layout of its own puzzle.
   session.return_to_innings()
-  workshop.open(id, design)
+  workshop.open(id, shelf.find(id) else design)
 }
 
 pub fn play_puzzle(made: Made) {
   workshop.close()
   session.begin(:made(made))
   Window.focus("field")
+}
+
+pub action delete_puzzle(id: Text, name: Text) {
+  skip if running
+
+  detail = "This can't be undone."
+  if not await dialog.confirm("Delete “{name}”?", detail: detail, accept: "Delete", is_destructive: true) {
+    return
+  }
+
+  shelf.remove(id)
+  if @editing == id { workshop.close() }
+  if session.challenge is :made(made) and made.id == id { session.return_to_innings() }
 }

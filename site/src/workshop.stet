@@ -3,6 +3,7 @@ import ./change { Change }
 import ./design { Design, Title }
 import ./draft { Draft }
 import ./grid { Square }
+import ./shelf
 import ./tool { Tool }
 
 // The pointer that's down on the field, and the square that it went down on.
@@ -28,6 +29,15 @@ pub live is_open = @draft is not none
 
 // Where the move or the guide's arrow that's under way begins.
 pub live anchor: Square? = if @drag is some(begun) { begun.from } else { @held }
+
+// If another tab changes this puzzle, the editor takes up that work, so that it isn't saved over.
+task follow_other_tabs {
+  restart on shelf.outside_changes
+
+  current = @draft else return
+  kept = shelf.find(current.id) else return
+  if not kept.is_same(current.design) { open(current.id, kept) }
+}
 
 pub fn open(id: Str, design: Design) {
   let_go()
@@ -91,19 +101,31 @@ pub fn end_drag(to: Square?) {
 pub fn apply(change: Change) {
   let_go()
   edit current = @draft else return
-  current.apply(change) catch refusal { @objection = refusal.words() }
+  current.apply(change) catch refusal {
+    @objection = refusal.words()
+    return
+  }
+
+  save()
 }
 
 pub fn undo_change() {
   let_go()
   if edit @draft is some(current) { current.undo() }
+  save()
 }
 
 pub fn retitle(typed: Str) {
   let_go()
-  edit current = @draft else return
-  match Title.of(typed) {
-    some(title) => current.retitle(title)
-    none => @objection = "A title has 40 characters at most."
+  title = Title.of(typed) else {
+    @objection = "A title has 40 characters at most."
+    return
   }
+
+  if edit @draft is some(current) { current.retitle(title) }
+  save()
+}
+
+fn save() {
+  if @draft is some(current) { shelf.keep(current.id, current.design) }
 }

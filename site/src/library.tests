@@ -1,0 +1,104 @@
+import test_tabs { css, open_tab, role }
+import ./helpers { forged }
+import ./innings { puzzles }
+import ./layout { Chart }
+import ./screen { drawn, listed, make_case_one, make_from, order, par, use_tool }
+
+with test_tabs
+
+test "My puzzles lists them by title, with par and medal, and survives a reload" {
+  tab = open_tab("/")
+  tab.set_reduced_motion(true)
+  expect listed(tab) == [] and tab.has_text(css(".library"), "nothing here yet")
+  tab.click("Close")
+  make_case_one(tab, "Walk-Off")
+  tab.click("Play")
+  order(tab, 1, "left 2")
+  order(tab, 3, "right 7")
+  make_from(tab, 11)
+  use_tool(tab, "Ring", [(1, 1)])
+  make_from(tab, 7)
+  tab.type("Title", "balk")
+  tab.click("Done")
+  rows: List<Text> = [
+    "balk Par 3",
+    "Untitled No catch in four commands or fewer",
+    "Walk-Off Par 2★",
+  ]
+  expect listed(tab) == rows
+  tab.reload()
+  expect listed(tab) == rows and tab.is_disabled("Play Untitled")
+  tab.click("Play Walk-Off")
+  expect tab.is_visible("3 commands left") and drawn(tab).ring == (7, 5)
+  expect not tab.is_visible(role(:dialog)) and tab.is_focused("The field")
+  tab.click("My puzzles")
+  tab.click("Edit Untitled")
+  expect drawn(tab).ring == (0, 0) and tab.is_focused("The field, to edit")
+}
+
+test "after a reload, unfinished work is still in the editor" {
+  tab = open_tab("/")
+  make_from(tab, 11)
+  tab.type("Title", "Too Far")
+  use_tool(tab, "Ring", [(1, 1), (2, 2)])
+  tab.click("Undo")
+  work = drawn(tab)
+  tab.reload()
+  expect drawn(tab) == work and work.ring == (0, 0) and tab.value("Title") == "Too Far"
+  expect par(tab) == "No catch in four commands or fewer"
+  tab.click("Done")
+  tab.reload()
+  expect tab.is_visible("Inning 1 · Par 1") and listed(tab).size == 1
+}
+
+test "deleting asks first, and takes just that puzzle off the list and the field" {
+  tab = open_tab("/")
+  make_case_one(tab, "Kept")
+  make_case_one(tab, "Doomed")
+  if each(false, true) { tab.click("Play") }
+  tab.click("My puzzles")
+  tab.click("Delete Doomed")
+  tab.click("Cancel")
+  expect listed(tab) == ["Doomed Par 2", "Kept Par 2"]
+  tab.click("Delete Doomed")
+  tab.click("Delete")
+  expect listed(tab) == ["Kept Par 2"]
+  tab.click("Close")
+  expect tab.is_visible("Inning 1 · Par 1")
+  tab.reload()
+  expect listed(tab) == ["Kept Par 2"]
+}
+
+test "a saved puzzle that breaks a rule can only be deleted, and harms no other" {
+  chart = puzzles[0].layout().chart()
+  circle = forged(Chart { ..chart, guides: [none, 3, 0, 1, 2] })
+  tab = open_tab("/")
+  tab.store(:local, "my-puzzles", "\{\"packed\":\{\"a\":\"{circle}\",\"b\":\"{forged(chart)}\"}}")
+  tab.visit("/#edit=a")
+  expect tab.is_visible("Inning 1 · Par 1")
+  expect listed(tab) == ["A damaged puzzle Delete", "Forged Par 1"]
+}
+
+test "two tabs that edit at once lose none of each other's work" {
+  (first, second) = (open_tab("/"), open_tab("/"))
+  make_case_one(first, "Both")
+  make_case_one(second, "Mine")
+  use_tool(first, "Mascot", [(9, 1)])
+  second.click("My puzzles")
+  second.click("Edit Both")
+  use_tool(second, "Fence", [(1, 1)])
+  expect drawn(first).fences == 1 and first.is_disabled("Undo")
+  use_tool(first, "Mascot", [(9, 2)])
+  expect drawn(second) == drawn(first) and (drawn(first).fences, drawn(first).mascots) == (1, 2)
+  expect listed(first).size == 2
+}
+
+test "with no room to save, the page says so, and the work can still be played" {
+  tab = open_tab("/")
+  tab.set_storage_full(true)
+  make_case_one(tab, "Homeless")
+  expect tab.is_visible(role(:alert)) and tab.value("Title") == "Homeless"
+  tab.click("Play")
+  tab.click("Edit")
+  expect drawn(tab).ring == (7, 5)
+}

@@ -1,0 +1,26 @@
+// Keeps the player's own puzzles in the browser, finished or not.
+import json { Json }
+import storage
+import ./design { Design }
+import ./packing { pack, unpack }
+
+// Each puzzle is packed by itself, under its id, so a damaged one takes no other with it.
+data Shelf { packed: Map<Text, Text> = Map() }
+Shelf is Json
+
+pub var outside_changes = 0
+
+live saved = storage.slot("my-puzzles", Shelf {}, on.outside_change: @outside_changes += 1)
+
+pub live ids: List<Text> = @saved.value.packed.keys()
+
+// Returns none if there's no such puzzle, or it's damaged.
+pub fn find(id: Str) -> Design? { @saved.value.find(id) }
+
+fn Shelf.find(self, id: Str) -> Design? {
+  unpack(try @packed.get(id)) catch _ { return none }
+}
+
+pub fn keep(id: Str, design: Design) { @saved.change(it => it.packed[id] = pack(design)) }
+
+pub fn remove(id: Str) { @saved.change(it => it.packed.retain((other, _) => other != id)) }
