@@ -12,6 +12,7 @@ import ./play { Play }
 import ./scoreboard { Scoreboard }
 import ./scorecard { MadeCard, Scorecard }
 import ./scores
+import ./share { LinkNotice }
 import ./shelf
 import ./stage { Stage }
 import ./workbench { Advice, Heading, Toolbox }
@@ -35,6 +36,7 @@ view Page() {
   <main class="dark" on.keydown={press(event)}>
     <div class="before">
       <Masthead/>
+      <LinkNotice/>
       <Scoreboard/>
       <Lobby/>
       if workshop.draft is some(draft) {

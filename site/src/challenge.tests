@@ -71,12 +71,13 @@ test "a copy of an inning doesn't share its score" {
   expect award(tab) == "" and medals(tab).starts_with("★")
 }
 
-test "a puzzle can't be played until it's known to have a par" {
+test "a puzzle can't be played or shared until it's known to have a par" {
   tab = open_tab("/")
   make_from(tab, 11)
   expect tab.is_disabled("Play")
-  expect par(tab) == "Par 4" and tab.is_enabled("Play")
+  expect par(tab) == "Par 4" and tab.is_enabled("Play") and tab.is_enabled("Share")
   use_tool(tab, "Ring", [(1, 1)])
   expect tab.is_disabled("Play")
-  expect par(tab) == "No catch in four commands or fewer" and tab.is_disabled("Play")
+  expect par(tab) == "No catch in four commands or fewer"
+  expect tab.is_disabled("Play") and tab.is_disabled("Share")
 }

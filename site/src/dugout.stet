@@ -4,6 +4,7 @@ import ./commentary { describe_command }
 import ./innings { puzzles }
 import ./scoreboard { Award }
 import ./session
+import ./share { ShareButton }
 import ./umpire { Par }
 import ./usher
 
@@ -26,6 +27,7 @@ pub view Briefing() {
             <Icon name={icons.pencil}/>
             "Edit"
           </button>
+          <ShareButton class="panel" made={made}><Icon name={icons.share_2}/>"Share"</ShareButton>
         </div>
       }
     }

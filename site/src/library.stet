@@ -5,6 +5,7 @@ import extra/data_table
 import widgets/dialog { Dialog }
 import ./design { Design }
 import ./scoreboard { Award }
+import ./share { ShareButton }
 import ./shelf
 import ./umpire { Par }
 import ./usher
@@ -71,6 +72,7 @@ view Cell(row: Row, field: Str, on.leave) {
         >
           "Edit"
         </button>
+        <ShareButton class="small" aria-label="Share {row.title}" made={made}>"Share"</ShareButton>
       }
       <button
         class="small"

@@ -27,7 +27,8 @@ test "My puzzles lists them by title, with par and medal, and survives a reload"
   ]
   expect listed(tab) == rows
   tab.reload()
-  expect listed(tab) == rows and tab.is_disabled("Play Untitled")
+  expect listed(tab) == rows 
+  expect tab.is_disabled("Play Untitled") and tab.is_disabled("Share Untitled")
   tab.click("Play Walk-Off")
   expect tab.is_visible("3 commands left") and drawn(tab).ring == (7, 5)
   expect not tab.is_visible(role(:dialog)) and tab.is_focused("The field")

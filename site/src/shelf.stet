@@ -1,5 +1,6 @@
 // Keeps the player's own puzzles in the browser, finished or not.
 import json { Json }
+import page
 import storage
 import ./design { Design }
 import ./packing { pack, unpack }
@@ -22,5 +23,11 @@ fn Shelf.find(self, id: Str) -> Design? {
 }
 
 pub fn keep(id: Str, design: Design) { @saved.change(it => it.packed[id] = pack(design)) }
+
+// The id of a puzzle with this layout, and with this title too if there is one. Otherwise it's new.
+pub fn id_for(design: Design) -> Text {
+  alike = @ids.filter(id => find(id)?.layout.chart() == design.layout.chart())
+  alike.min_by(id => find(id)?.title != design.title) else page.uuid()
+}
 
 pub fn remove(id: Str) { @saved.change(it => it.packed.retain((other, _) => other != id)) }

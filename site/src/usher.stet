@@ -1,34 +1,11 @@
 // Takes the player between the innings, the editor and made puzzles.
 import page
-import router
 import widgets/dialog
 import ./challenge { Made }
 import ./design { Design }
 import ./session
 import ./shelf
 import ./workshop
-
-// The address names the puzzle that's being edited, so that a reload comes back to it.
-live editing: Text? = workshop.draft?.id
-
-task follow_address {
-  restart on router.fragment()
-
-  if router.arrival == :replaced { return }
-  if router.fragment().strip_prefix("edit=") is some(id) and shelf.find(id) is some(design) {
-    edit_puzzle(id, design)
-  }
-}
-
-task update_address {
-  restart on @editing
-
-  if @editing is some(id) {
-    router.replace("/#edit={id}")
-  } else if not router.fragment().is_empty() {
-    router.replace("/")
-  }
-}
 
 pub fn go_to_inning(inning: Size) {
   workshop.close()
@@ -64,6 +41,6 @@ pub action delete_puzzle(id: Text, name: Text) {
   }
 
   shelf.remove(id)
-  if @editing == id { workshop.close() }
+  if workshop.draft?.id == id { workshop.close() }
   if session.challenge is :made(made) and made.id == id { session.return_to_innings() }
 }

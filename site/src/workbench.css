@@ -29,5 +29,4 @@ section button:hover:enabled { background: #323d78 }
   }
 }
 
-.buttons { display: flex; flex-wrap: wrap; gap: 0.4rem }
-.buttons button { flex: auto }
+.buttons { display: grid; grid-template-columns: 1fr 1fr; gap: 0.4rem }

@@ -7,6 +7,7 @@ import ./draft { Draft }
 import ./lineup { Outline }
 import ./roster { mention }
 import ./scoreboard { Award }
+import ./share { ShareButton }
 import ./tool { Tool }
 import ./umpire { Par }
 import ./usher
@@ -74,6 +75,10 @@ pub view Toolbox(draft: Draft) {
         <Icon name={icons.brush_cleaning}/>
         "Clear obstacles"
       </button>
+      <ShareButton class="panel" made={umpire.playable(draft.id, draft.design)}>
+        <Icon name={icons.share_2}/>
+        "Share"
+      </ShareButton>
       <button on.click={workshop.close()}><Icon name={icons.check}/>"Done"</button>
     </div>
   </section>

@@ -1,0 +1,126 @@
+import test_tabs { BrowserTab, becomes_true, css, open_tab, role, wait }
+import ./change { changed }
+import ./design { Design }
+import ./helpers { at, forged }
+import ./innings { puzzles }
+import ./layout { Chart, Layout }
+import ./packing { pack }
+import ./screen { drawn, let_think, listed, make_case_one, medals, order, par, press_all, use_tool }
+
+with test_tabs
+
+const odd_title = "Tom & Zoë's <b>#1</b> 100%?"
+
+fn case_one() -> Layout { changed(puzzles[0].layout(), :move_ring(at(8, 6))) }
+
+fn path_for(title: Str) -> Text { "/#puzzle={pack(Design { title, layout: case_one() })}" }
+
+fn title_on_show(tab: BrowserTab) -> Text {
+  let_think(tab)
+  tab.texts(css(".briefing h2")).join("")
+}
+
+fn all_saved(tab: BrowserTab) -> List<(Text, Text?)> {
+  tab.stored_keys(:local).map(key => (key, tab.stored(:local, key)))
+}
+
+test "Share shows the link and copies it, from the editor, the game and the list" {
+  tab = open_tab("/")
+  make_case_one(tab, odd_title)
+  place = each("editor", "game", "list")
+  if place == "game" { tab.click("Play") }
+  if place == "list" { tab.click("My puzzles") }
+  tab.click(if place == "list" { "Share {odd_title}" } else { "Share" })
+  link = tab.value("Link")
+  expect link.starts_with("http") and link.ends_with(path_for(odd_title))
+  tab.click("Copy link")
+  expect becomes_true(1s, () => tab.is_visible("Copied.")) and tab.copied() == link
+}
+
+test "a link starts exactly its puzzle, with no medal, and is added just once" {
+  maker = open_tab("/")
+  make_case_one(maker, odd_title)
+  maker.click("Play")
+  start = drawn(maker)
+  order(maker, 1, "left 2")
+  order(maker, 3, "right 7")
+  maker.click("Share")
+  path = "/#{maker.value("Link").cut('#').1 else panic("it has a fragment")}"
+
+  friend = open_tab(path, browser: "friend")
+  expect title_on_show(friend) == odd_title and drawn(friend) == start
+  expect par(friend) == "Par 2" and friend.count(css(".award")) == 0
+  friend.reload()
+  expect title_on_show(friend) == odd_title
+  friend.click("Inning 2, not caught yet")
+  expect friend.address() == "/"
+  friend.visit(path)
+  expect title_on_show(friend) == odd_title and listed(friend) == ["{odd_title} Par 2"]
+}
+
+test "a link to a layout that's there already keeps its own title, and renames nothing" {
+  tab = open_tab("/")
+  make_case_one(tab, "Mine")
+  tab.visit(path_for("Theirs"))
+  expect title_on_show(tab) == "Theirs" and tab.is_visible("3 commands left")
+  tab.click("Edit")
+  expect tab.value("Title") == "Mine" and listed(tab) == ["Mine Par 2"]
+}
+
+test "a puzzle from a link doesn't come back once it's been changed" {
+  tab = open_tab(path_for("Theirs"))
+  let_think(tab)
+  tab.click("Edit")
+  use_tool(tab, "Ring", [(8, 7)])
+  tab.reload()
+  expect listed(tab) == ["Theirs Par 3"]
+}
+
+test "a bad link gets a message and the usual innings, and changes nothing that's saved" {
+  set_time_limit(120s)
+  chart = case_one().chart()
+  packed = pack(Design { title: odd_title, layout: case_one() })
+  crowded = Chart { ..chart, squares: chart.squares[..4] + [chart.squares[0]] }
+  bad: List<(Text, Text)> = [
+    ("puzzle={packed.first_bytes(packed.size / 2)}", "can't be read"),
+    ("puzzle={forged(Chart { ..chart, guides: [none, 3, 0, 1, 2] })}", "in a circle"),
+    ("puzzle={forged(crowded)}", "share a square"),
+    (
+      "puzzle={forged(Chart { ..puzzles[10].layout().chart(), mark: at(1, 1) })}",
+      "no catch in four",
+    ),
+    ("puzzle=%E0%A4%A", "can't be read"),
+    ("puz", "can't be read"),
+  ]
+
+  tab = open_tab("/")
+  order(tab, 3, "right 3")
+  make_case_one(tab, "Mine")
+  saved = all_saved(tab)
+  for (fragment, reason) in bad {
+    // It may be opened in a new tab, or pasted over the address of one that's in use.
+    fresh = open_tab("/#{fragment}")
+    tab.click("My puzzles")
+    tab.click("Edit Mine")
+    tab.visit("/#{fragment}")
+    for opened in [tab, fresh] {
+      let_think(opened)
+      expect opened.has_text(role(:alert), reason) and opened.has_text(css(".eyebrow"), "Inning")
+      expect medals(opened) == "★···········" and all_saved(opened) == saved
+    }
+
+    fresh.close()
+  }
+
+  tab.click("Dismiss")
+  expect not tab.is_visible(role(:alert)) and listed(tab) == ["Mine Par 2"]
+}
+
+test "a player who moves on while a link is being checked isn't pulled back" {
+  tab = open_tab(path_for("Late"))
+  expect tab.is_visible("Thinking about that link's puzzle…")
+  press_all(tab, "2 up enter")
+  wait(2s)
+  expect title_on_show(tab) == "Forward, March" and tab.count(css(".given")) == 1
+  expect tab.has_text(role(:alert), "waiting in My puzzles") and listed(tab) == ["Late Par 2"]
+}
