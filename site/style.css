@@ -33,6 +33,12 @@ body, main.dark {
 }
 
 dialog {
+  --background: var(--panel);
+  --card: var(--panel);
+  --popover: var(--panel);
+  --border: #3d4884;
+  --muted: #2b356b;
+  --secondary: #3d4884;
   width: min(36rem, 100% - 1rem);
   max-width: none;
   background: var(--panel);

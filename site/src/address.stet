@@ -16,6 +16,9 @@ import ./workshop
 pub var notice: Text? = none
 pub live is_thinking = open.running
 
+// How many times the address has been changed from outside, as by pasting a link.
+pub var arrivals = 0
+
 live on_show: Href = if workshop.draft is some(draft) {
   "/#edit={draft.id}"
 } else if session.challenge is :made(made) {
@@ -47,6 +50,7 @@ action open(fragment: Text) {
   restart if running
 
   dismiss()
+  @arrivals += 1
   if fragment.strip_prefix("edit=") is some(id) and shelf.find(id) is some(design) {
     return usher.edit_puzzle(id, design)
   }

@@ -1,5 +1,6 @@
 // Catch It in the Tuba. This file lays out the page.
 import widgets/dialog
+import ./address
 import ./caption { Caption }
 import ./dugout { Briefing, Commands }
 import ./editor_keys
@@ -38,7 +39,8 @@ view Page() {
       <Masthead/>
       <LinkNotice/>
       <Scoreboard/>
-      <Lobby/>
+      // My puzzles closes when a link arrives, so that it doesn't hide it.
+      <Lobby key={address.arrivals}/>
       if workshop.draft is some(draft) {
         <Heading key={draft.id} design={draft.design}/>
       } else {

@@ -17,7 +17,7 @@ pub view Library(on.close) {
   live rows = shelf.ids.map(id => Row { id, title: shelf.find(id)?.name() else "A damaged puzzle" })
   live columns = [
     data_table.column("title", "Title"),
-    data_table.column("par", "Par", sortable: false, has_data: false),
+    data_table.column("par", "Par and medal", sortable: false, has_data: false),
     data_table.actions_column("What to do", width: 230),
   ]
   live table =
@@ -46,7 +46,7 @@ view Cell(row: Row, field: Str, on.leave) {
   match field {
     "title" => <span class="title">{row.title}</span>
     "par" => if @design is some(design) {
-      <span><Par layout={design.layout}/><Award layout={design.layout}/></span>
+      <span class="standing"><Par layout={design.layout}/><Award layout={design.layout}/></span>
     }
     else => <div class="actions">
       if @design is some(design) {

@@ -61,6 +61,7 @@ test "a link starts exactly its puzzle, with no medal, and is added just once" {
 test "a link to a layout that's there already keeps its own title, and renames nothing" {
   tab = open_tab("/")
   make_case_one(tab, "Mine")
+  tab.click("My puzzles")
   tab.visit(path_for("Theirs"))
   expect title_on_show(tab) == "Theirs" and tab.is_visible("3 commands left")
   tab.click("Edit")

@@ -1,5 +1,6 @@
 section { display: grid; gap: 0.4rem }
 p { margin: 0 }
+.verdict { color: var(--brass); font-weight: 700 }
 strong { color: var(--alarm) }
 
 input {

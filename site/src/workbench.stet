@@ -15,7 +15,6 @@ import ./workshop
 
 pub view Heading(design: Design) {
   <section class="briefing">
-    <p class="eyebrow" role="status">"Editing · " <Par layout={design.layout}/><Award layout={design.layout}/></p>
     <input
       aria-label="Title"
       placeholder="Untitled"
@@ -23,6 +22,7 @@ pub view Heading(design: Design) {
       value="{design.title}"
       on.input={workshop.retitle(value)}
     />
+    <p class="verdict" role="status"><Par layout={design.layout}/><Award layout={design.layout}/></p>
   </section>
 }
 

@@ -1,5 +1,5 @@
 import test_tabs { css, open_blank_tab, open_tab }
-import ./screen { Drawn, drawn, make_from, order, plot, status, use_tool }
+import ./screen { Drawn, drawn, listed, make_from, order, par, plot, status, use_tool }
 
 with test_tabs
 
@@ -123,4 +123,17 @@ test "a title takes 40 characters, and no more" {
   tab.type("Title", "{longest}!")
   expect tab.value("Title") == longest
   expect status(tab) == "Not allowed. A title has 40 characters at most."
+}
+
+test "the editor and My puzzles fit a small phone, and the field stays put as par changes" {
+  tab = open_tab("/")
+  tab.resize(320, 1000)
+  make_from(tab, 11)
+  tab.type("Title", "W".repeat(40))
+  expect par(tab) == "Par 4"
+  field = tab.bounding_box(css("#field"))
+  use_tool(tab, "Ring", [(1, 1)])
+  expect par(tab).starts_with("No catch") and tab.bounding_box(css("#field")) == field
+  expect not tab.overflows_horizontally(css("html"))
+  expect listed(tab).size == 1 and not tab.overflows_horizontally(css(".library"))
 }
