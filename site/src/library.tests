@@ -1,7 +1,10 @@
+import json
 import test_tabs { css, open_tab, role }
+import ./design { Design }
 import ./helpers { forged }
 import ./innings { puzzles }
 import ./layout { Chart }
+import ./packing { pack }
 import ./screen { drawn, listed, make_case_one, make_from, order, par, use_tool }
 
 with test_tabs
@@ -27,7 +30,7 @@ test "My puzzles lists them by title, with par and medal, and survives a reload"
   ]
   expect listed(tab) == rows
   tab.reload()
-  expect listed(tab) == rows 
+  expect listed(tab) == rows
   expect tab.is_disabled("Play Untitled") and tab.is_disabled("Share Untitled")
   tab.click("Play Walk-Off")
   expect tab.is_visible("3 commands left") and drawn(tab).ring == (7, 5)
@@ -102,4 +105,19 @@ test "with no room to save, the page says so, and the work can still be played" 
   tab.click("Play")
   tab.click("Edit")
   expect drawn(tab).ring == (7, 5)
+}
+
+test "the last of hundreds of puzzles can be scrolled to and played" {
+  set_time_limit(120s)
+  layout = puzzles[0].layout()
+  packed = Map.of(
+    List.filled_by(300, i => i),
+    i => ("{i}", pack(Design { title: "No. {i.zero_pad(3)}", layout })),
+  )
+  tab = open_tab("/")
+  tab.store(:local, "my-puzzles", "\{\"packed\":{json.encode(packed)}}")
+  expect listed(tab).first() == "No. 000 Par 1"
+  for _ in 0..3 { tab.scroll_by(css(".library table"), 0.0, 50000.0) }
+  tab.click("Play No. 299")
+  expect tab.texts(css(".briefing h2")) == ["No. 299"]
 }
