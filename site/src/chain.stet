@@ -39,7 +39,19 @@ pub fn Chain.of(guides: [Size?]) -> Chain? {
   if guides.is_empty() or guides[leader] is not none { return none }
   var chain = Chain(guides.size)
   for musician in 1..guides.size {
+    invariant chain.guides.size == guides.size
+    invariant every other, guide in chain.guides {
+      guide == if other < musician { guides[other] } else { some(leader) }
+    }
+
     guide = try guides[musician]
+    prove every whole: Chain {
+      if whole.guides == guides { not leads_to(chain, guide, musician) }
+    } by {
+      branches_only_grow(chain, whole, guide, musician)
+      guides_never_circle(whole, musician)
+    }
+
     if guide >= guides.size or chain.is_in_branch(guide, musician) { return none }
     chain.assign(musician, guide)
   }
@@ -121,4 +133,14 @@ proof fn guides_rank_higher(chain: Chain, musician: Size, head: Size) {
   decreases chain.ranks[musician].below_leader
 
   if chain.guides[musician] is some(guide) { guides_rank_higher(chain, guide, head) }
+}
+
+// `part` is `whole`, but for some who still follow the leader.
+proof fn branches_only_grow(part: Chain, whole: Chain, musician: Size, head: Size) {
+  require musician < part.guides.size == whole.guides.size and head != leader
+  require every other, guide in part.guides { guide == whole.guides[other] or guide == leader }
+  claim if leads_to(part, musician, head) { leads_to(whole, musician, head) }
+  decreases part.ranks[musician].below_leader
+
+  if part.guides[musician] is some(guide) { branches_only_grow(part, whole, guide, head) }
 }

@@ -16,14 +16,15 @@ pub fn pack(design: Design) -> Text {
 }
 
 pub fn unpack(packed: Str) -> Design fails Damage {
+  // A link opens exactly the puzzle that was shared.
+  claim every design: Design {
+    if pack(design) returns word and word == packed {
+      succeeds and result.title == design.title and result.layout.chart() == design.layout.chart()
+    }
+  }
+
   bytes = codec.from_base64_exact(packed, codec.base64_url_safe) else fail :unreadable
   parcel = json.try_decode<Parcel>(bytes.utf8() else fail :unreadable) else fail :unreadable
   layout = Layout.of(parcel.chart) catch fault { fail :breaks(fault) }
   Design { title: parcel.title, layout }
-}
-
-// A link opens exactly the puzzle that was shared.
-pub proof fn unpacks_as_packed(design: Design) {
-  claim unpack(pack(design)).title == design.title
-  claim unpack(pack(design)).layout.chart() == design.layout.chart()
 }
