@@ -63,6 +63,7 @@ action open(fragment: Text) {
       :unreadable => "That link can't be read. It may have been cut short."
       :breaks(fault) => "That link's puzzle breaks a rule. {fault.words}"
     }
+
     return
   }
 

@@ -34,7 +34,9 @@ pub fn Chain.new(size: Size) -> Chain {
 // Returns none unless these guides keep the rules of a chain.
 pub fn Chain.of(guides: [Size?]) -> Chain? {
   claim if result is some(chain) { chain.guides == guides }
-  claim every chain: Chain { if chain.guides == guides { result is not none } }
+  claim every chain: Chain {
+    if chain.guides == guides { result is not none }
+  }
 
   if guides.is_empty() or guides[leader] is not none { return none }
   var chain = Chain(guides.size)

@@ -15,6 +15,7 @@ pub data Chart {
   tuba: Size,
   mark: Square,
 }
+
 Chart is Json
 
 pub table Fault    | words: Str {

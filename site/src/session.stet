@@ -26,7 +26,13 @@ pub live game: Game = @play.game
 
 // The ball doesn't land until the band has been seen to finish its march.
 pub live outcome: Outcome = if parade.is_marching { :in_play } else { @game.outcome() }
-pub live next_inning: Size? = if @inning is some(number) { scores.card.next_uncaught(innings.puzzles, number + 1) } else { none }
+
+pub live next_inning: Size? = if @inning is some(number) {
+  scores.card.next_uncaught(innings.puzzles, number + 1)
+} else {
+  none
+}
+
 pub live can_undo = @play.can_undo()
 
 pub live selected: Size? = @play.selected
@@ -119,7 +125,9 @@ pub fn return_to_innings() {
   if @inning is none { begin(opening()) } else { settle() }
 }
 
-fn opening() -> Challenge { :inning(scores.card.next_uncaught(innings.puzzles, 0) else 0) }
+fn opening() -> Challenge {
+  :inning(scores.card.next_uncaught(innings.puzzles, 0) else 0)
+}
 
 pub fn begin(next: Challenge) {
   settle()

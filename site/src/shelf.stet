@@ -30,4 +30,6 @@ pub fn id_for(design: Design) -> Text {
   alike.min_by(id => find(id)?.title != design.title) else page.uuid()
 }
 
-pub fn remove(id: Str) { @saved.change(it => it.packed.retain((other, _) => other != id)) }
+pub fn remove(id: Str) {
+  @saved.change(it => it.packed.retain((other, _) => other != id))
+}

@@ -36,7 +36,12 @@ pub action delete_puzzle(id: Text, name: Text) {
   skip if running
 
   detail = "This can't be undone."
-  if not await dialog.confirm("Delete “{name}”?", detail: detail, accept: "Delete", is_destructive: true) {
+  if not await dialog.confirm(
+    "Delete “{name}”?",
+    detail: detail,
+    accept: "Delete",
+    is_destructive: true,
+  ) {
     return
   }
 

@@ -22,7 +22,9 @@ pub view Heading(design: Design) {
       value="{design.title}"
       on.input={workshop.retitle(value)}
     />
-    <p class="verdict" role="status"><Par layout={design.layout}/><Award layout={design.layout}/></p>
+    <p class="verdict" role="status">
+      <Par layout={design.layout}/><Award layout={design.layout}/>
+    </p>
   </section>
 }
 
@@ -46,7 +48,13 @@ pub view Advice(draft: Draft) {
     }
     view button() {
       made = umpire.playable(draft.id, draft.design)
-      <button class="primary" disabled={made is none} on.click={if made is some(it) { usher.play_puzzle(it) }}>"Play"</button>
+      <button
+        class="primary"
+        disabled={made is none}
+        on.click={if made is some(it) { usher.play_puzzle(it) }}
+      >
+        "Play"
+      </button>
     }
   </Strip>
 }
@@ -57,7 +65,11 @@ pub view Toolbox(draft: Draft) {
   <section>
     <div class="tools" role="group" aria-label="Tools">
       for tool in Tool.all {
-        <button aria-pressed={workshop.tool == tool} aria-keyshortcuts={tool.letter} on.click={workshop.choose(tool)}>
+        <button
+          aria-pressed={workshop.tool == tool}
+          aria-keyshortcuts={tool.letter}
+          on.click={workshop.choose(tool)}
+        >
           <ToolIcon tool={tool}/>
           {tool.label}
         </button>
@@ -92,17 +104,15 @@ pub view Toolbox(draft: Draft) {
 
 view ToolIcon(tool: Tool) {
   <Icon
-    name={
-      match tool {
-        :move => icons.move
-        :ring => icons.crosshair
-        :guide => icons.spline
-        :tuba => icons.megaphone
-        :musician => icons.user_plus
-        :fence => icons.fence
-        :mascot => icons.bird
-        :remove => icons.eraser
-      }
-    }
+    name={match tool {
+      :move => icons.move
+      :ring => icons.crosshair
+      :guide => icons.spline
+      :tuba => icons.megaphone
+      :musician => icons.user_plus
+      :fence => icons.fence
+      :mascot => icons.bird
+      :remove => icons.eraser
+    }}
   />
 }

@@ -14,7 +14,11 @@ import ./stage { Picture }
 import ./workshop
 
 pub view Worksite(layout: Layout) {
-  <Picture aria-label="The field, to edit" autofocus on.keydown={editor_keys.press_on_field(event, layout)}>
+  <Picture
+    aria-label="The field, to edit"
+    autofocus
+    on.keydown={editor_keys.press_on_field(event, layout)}
+  >
     <Scenery is_cheering={false}/>
     <Mark game={layout.start(1)}/>
     if workshop.anchor is some(from) { <Tether from={from}/> }
@@ -76,8 +80,8 @@ view Plot(layout: Layout, square: Square) {
 
 fn describe(layout: Layout, square: Square) -> Text {
   contents: Text = match piece_at(layout, square) {
-    some(:musician(musician)) =>
-      mention(musician, layout.tuba) + if square == layout.mark { ", on the ring" } else { "" }
+    some(:musician(musician)) => mention(musician, layout.tuba)
+      + if square == layout.mark { ", on the ring" } else { "" }
     some(:fence) => "a fence"
     some(:mascot) => "a mascot"
     some(:ring) => "the ring"
