@@ -1,6 +1,5 @@
 // Searches for the commands that make a catch.
 import ./band { Band }
-
 import ./game { Game }
 import ./grid { Direction, Square, column_count }
 import ./march { Command, marches_to }

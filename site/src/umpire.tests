@@ -1,5 +1,5 @@
 import test_tabs { css, open_tab, wait }
-import ./screen { drawn, make_from, par, plot, use_tool }
+import ./screen { drawn, make_from, order, par, plot, status, use_tool }
 
 with test_tabs
 
@@ -44,4 +44,8 @@ test "an edit doesn't wait for the search before it, whose result is never shown
   expect drawn(tab).ring == (2, 2)
   always(() => not tab.has_text(css(".par"), "No catch"), () => wait(1s))
   expect par(tab) == "Par 2"
+  tab.click("Play")
+  order(tab, 1, "right 5")
+  order(tab, 1, "left 6")
+  expect status(tab) == "Caught in 2 commands! That's par, and a star."
 }

@@ -137,3 +137,11 @@ test "the editor and My puzzles fit a small phone, and the field stays put as pa
   expect not tab.overflows_horizontally(css("html"))
   expect listed(tab).size == 1 and not tab.overflows_horizontally(css(".library"))
 }
+
+test "editing at random never breaks the page" {
+  set_time_limit(120s)
+  tab = open_tab("/")
+  tab.set_frame_rate(5)
+  make_from(tab, 4)
+  tab.run_random_steps(60)
+}
