@@ -41,7 +41,6 @@ pub fn Chain.of(guides: [Size?]) -> Chain? {
   if guides.is_empty() or guides[leader] is not none { return none }
   var chain = Chain(guides.size)
   for musician in 1..guides.size {
-    invariant chain.guides.size == guides.size
     invariant every other, guide in chain.guides {
       guide == if other < musician { guides[other] } else { some(leader) }
     }

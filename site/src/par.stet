@@ -1,6 +1,6 @@
 // What par means, and the facts that let a search skip most commands and still find it.
-import ./band { Band, could_step_together }
-import ./chain { depth_of, leads_to }
+import ./band { Band }
+import ./chain { leads_to }
 import ./grid { Square }
 import ./march { Beat, Command, band_after, is_beat, is_march, marches_to }
 import ./one_outcome { are_alike, marches_end_alike }
@@ -91,7 +91,6 @@ pub proof fn no_first_command_will_do(band: Band, tuba: Size, mark: Square, limi
       if is_catch(band, tuba, mark, commands, route.bands) { commands.size > limit }
     }
   } by {
-    prove commands.size > 0
     follows_route(route.bands[1], tuba, mark, commands[1..], Route { bands: route.bands[1..] })
   }
 }
@@ -176,10 +175,6 @@ pub proof fn shorter_march(start: Band, long: Command, beats: [Beat], short: Com
   spec count = min(short.steps, beats.size)
   claim marches_to(start, short, beats[count - 1].band)
 
-  prove every i in 0..count {
-    identical(band_after(start, beats[..count], i), band_after(start, beats, i))
-  }
-
   prove is_march(start, short, beats[..count])
 }
 
@@ -196,12 +191,6 @@ pub proof fn alike_bands_need_as_many(a: Band, b: Band, tuba: Size, mark: Square
     alike_bands_beat_alike(a, b, command, beats[0])
   }
 
-  prove every command: Command {
-    every next: Band {
-      if marches_to(b, command, next) { marches_to(a, command, next) }
-    }
-  }
-
   prove every commands: List<Command> {
     every route: Route {
       if is_catch(b, tuba, mark, commands, route.bands) { catches(a, tuba, mark, commands) }
@@ -214,25 +203,6 @@ pub proof fn alike_bands_need_as_many(a: Band, b: Band, tuba: Size, mark: Square
 proof fn alike_bands_beat_alike(a: Band, b: Band, command: Command, beat: Beat) {
   require are_alike(a, b) and is_beat(b, beat.band, command.musician, command.direction, beat.halts)
   claim is_beat(a, beat.band, command.musician, command.direction, beat.halts)
-
-  prove every musician in 0..a.size() {
-    leads_to(a.chain, musician, command.musician) == leads_to(b.chain, musician, command.musician)
-  } by {
-    alike_bands_branch_alike(a, b, musician, command.musician)
-  }
-
-  prove every group: List<Bool> {
-    could_step_together(a, group, command.musician, command.direction)
-      == could_step_together(b, group, command.musician, command.direction)
-  }
-}
-
-proof fn alike_bands_branch_alike(a: Band, b: Band, musician: Size, head: Size) {
-  require are_alike(a, b) and musician < a.size()
-  claim leads_to(a.chain, musician, head) == leads_to(b.chain, musician, head)
-  decreases depth_of(a.chain, musician)
-
-  if a.chain.guides[musician] is some(guide) { alike_bands_branch_alike(a, b, guide, head) }
 }
 
 // The longest march passes through every position that a shorter one can end in.

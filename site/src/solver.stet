@@ -35,7 +35,8 @@ pub fn shortest(game: Game, limit: Size) -> List<Command>? {
   if game.outcome() != :in_play { return none }
   var dead_ends = DeadEnds()
   for too_few in 0..min(limit, game.commands_left()) {
-    invariant are_dead(game, dead_ends) and needs_more(game.band, game.tuba, game.mark, too_few)
+    // No shorter way was found, so the first that is found is one of the shortest.
+    invariant needs_more(game.band, game.tuba, game.mark, too_few)
 
     if search(game, game.band, too_few + 1, edit dead_ends) is some(commands) { return commands }
   }
@@ -64,7 +65,6 @@ fn search(game: Game, band: Band, depth: Size, edit dead_ends: DeadEnds) -> List
   if dead_ends.has(position) { return none }
 
   for musician in 0..band.size() {
-    invariant are_dead(game, dead_ends)
     invariant every first: Command {
       if first.musician < musician and first.musician != game.tuba {
         needs_more_after(band, first, game.tuba, game.mark, depth - 1)
@@ -73,7 +73,6 @@ fn search(game: Game, band: Band, depth: Size, edit dead_ends: DeadEnds) -> List
 
     if musician == game.tuba { continue }
     for tried, direction in Direction.all {
-      invariant are_dead(game, dead_ends)
       invariant every first: Command {
         if first.musician == musician and Int(first.direction) < tried {
           needs_more_after(band, first, game.tuba, game.mark, depth - 1)
@@ -122,9 +121,6 @@ fn search_along(
   longest = Command { musician, direction, steps: column_count }
   beats = march.march(band, longest)
   for done, beat in beats {
-    invariant are_dead(game, dead_ends)
-    invariant every i in 0..done { needs_more(beats[i].band, game.tuba, game.mark, depth - 1) }
-
     first = Command { musician, direction, steps: done + 1 }
     proof par.shorter_march(band, longest, beats, first)
     proof par.moves_in_line(band, first, beat.band, game.tuba)
