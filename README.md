@@ -1,6 +1,6 @@
 # Catch It in the Tuba
 
-A puzzle in twelve innings. A home run is dropping toward a marching band, and the tuba player refuses to break formation. Move one musician and everyone who takes their position from her follows. You have a few commands to bring the tuba under the ball.
+A puzzle in twelve innings, and an editor for making more. A home run is dropping toward a marching band, and the tuba player refuses to break formation. Move one musician and everyone who takes their position from her follows. You have a few commands to bring the tuba under the ball.
 
 It's a web page of HTML and SVG, written in Stet. Stet's pages are experimental, and this one has only been tried in Chromium.
 
@@ -12,7 +12,7 @@ It's a web page of HTML and SVG, written in Stet. Stet's pages are experimental,
 ## How to play
 Each arrow points from a musician to her guide. Drag a musician in a straight line, or pick her and then a dot. Chalk marks show what a command will do before you give it. End a command with the tuba on the gold ring to make the catch.
 
-On a keyboard, a number picks a musician, the arrows aim and Enter marches. U undoes, R restarts and H gives a hint. Your best scores and the choice of sound are kept in the browser, but a half-played inning isn't.
+On a keyboard, a number picks a musician, the arrows aim and Enter marches. U undoes, R restarts and H gives a hint. Your best scores, your own puzzles and the choice of sound are kept in the browser, but a half-played inning isn't.
 
 ## The rules
 From the brief:
@@ -32,6 +32,10 @@ Where the brief is silent, this page decides:
 
 ## Making your own
 "Make a puzzle" opens an editor on the field, with a copy of the current puzzle's starting position. Each change to the field can be undone. An edit that would break a rule is refused, changes nothing, and says why.
+
+Pick a tool and then a square, or drag anything to move it. With the Guide tool, pick a musician and then her guide, or drag from one to the other. On a keyboard, a letter picks a tool, the arrows move the cursor, a number takes it to a musician, and Enter uses the tool. Delete removes, and U undoes.
+
+From the ticket:
 - A band has two to nine musicians, numbered from 1 without gaps. No. 1 is the leader, and is never the tuba. Neither she nor the tuba can be removed.
 - A new musician takes the next number and follows No. 1. When one is removed, her direct followers take her guide, and higher numbers move down by one.
 - A guide that's set in the editor needn't be near or in sight.
@@ -41,6 +45,16 @@ Where the brief is silent, this page decides:
 - A search, for par or for a hint, never freezes the page. It says that it's thinking, and its result is dropped if the position has changed.
 - "My puzzles" keeps them, finished or not. A best score belongs to the exact layout, which is everything but the title, and never affects the twelve innings.
 - A link holds the whole puzzle. Opening it works out its par afresh, starts it, and adds it to My puzzles unless that layout is there already. One that can't be read, breaks a rule or has no par gets a message and the usual innings, and changes nothing that's saved.
+
+Where the ticket is silent, this page decides:
+- A puzzle joins My puzzles as soon as it's made, and every change is saved at once. The list is in order of title, and a blank title shows as "Untitled". A title's characters are Unicode code points, so some emoji count as several.
+- The address names the puzzle that's being edited or played, so a reload comes back to it. Undo outlasts a game of that puzzle, but not a reload, or a change to it in another tab, which the editor takes up.
+- Par is never saved. My puzzles works it out again after a reload.
+- A best score outlasts its puzzle, and comes back with the same layout.
+- A link to a layout that's there already plays under the link's title, and renames nothing. Edit opens the one that was there.
+- If the player gives a command or leaves the inning while a link is being checked, its puzzle is added but not started.
+- Picking a musician, or letting go, also calls off the search for a hint.
+- A saved puzzle that can't be read or breaks a rule is listed as damaged, and can only be deleted.
 
 ## What's proved
 These hold for every band and field, whenever the call returns. A march is also proved to end without a panic, given enough stack and memory.
@@ -61,24 +75,34 @@ Over a whole command:
 - These rules allow just one outcome, for squares and for guides (one_outcome.stet).
 - The tuba is never given a command, no command is taken once the ball is down, and a catch means that the tuba is on the mark (game.stet).
 
+In a made puzzle, whether it's edited, saved or from a link:
+- The rules under "Always" hold, and no two obstacles share a square. There are two to nine musicians, the leader isn't the tuba, and the ring is under neither the tuba nor an obstacle (layout.stet).
+- A new musician takes the next number and follows No. 1. Removing one never takes the leader or the tuba, gives her followers her guide, and moves higher numbers down (change.stet). A refused change leaves the draft as it was (draft.stet). Which changes are refused, and what the other kinds do, is only tested.
+- Its par is the fewest commands that make the catch, out of all the commands that there are, and it has none just when four aren't enough (verdict.stet, solver.stet, par.stet).
+- A par is only ever looked up for the layout that it was worked out for (verdict.stet). Only a puzzle with a par can be played or shared, and it's played from that layout with par plus one commands (challenge.stet).
+- Whatever is packed for a link or for storage unpacks to the same title and layout (packing.stet). Carrying that text in the address and in storage is only tested.
+
 In the page's state:
-- The game on show is that inning's puzzle, changed only by the commands that it counts (play.stet). Reading the puzzle from its sketch is only tested.
+- The game on show is the puzzle's start, changed only by the commands that it counts (play.stet). Reading an inning from its sketch is only tested.
 - Confirming gives the command that's previewed, and leaves everyone with the square and the guide that the preview has. With no preview, it does nothing (play.stet).
 - Picking a musician clears the preview and ends any drag, and a drag never outlasts a change to the game (play.stet).
-- Undo gives back the game exactly as it was before the latest command, all the way to the inning's start (play.stet).
-- Scoring changes nothing unless the tuba is on the mark. It then keeps the lower of the commands used and the old best, under that inning's title alone (scorecard.stet).
-- The page only asks to score an inning in which it has just given a command. It writes to the browser's storage only then, and when the sound is switched (app.stet). This assumes that a page runs as Stet's experimental model says.
+- Undo gives back the game exactly as it was before the latest command, all the way to the start (play.stet).
+- Scoring changes nothing unless the tuba is on the mark. It then keeps the lower of the commands used and the old best, under that inning's title or that made puzzle's layout alone. A made puzzle never changes the innings' scorecard (scorecard.stet).
+- The page only asks to score a puzzle in which it has just given a command. It writes to the browser's storage only then, to keep or delete a made puzzle, and when the sound is switched. It only deletes one after a yes (app.stet). This assumes that a page runs as Stet's experimental model says.
 
 ## What's only tested
 - What a mascot hides. grid.tests compares every pair of squares with a walk along their line.
-- Which commands are offered, and so can be previewed. rulebook.tests compares them, and each beat of random commands, with a slow, plain version of the rules, for one to nine musicians anywhere on the field. It compares the beats in each puzzle too.
-- That each puzzle can be won at par, and by a search that tries every command, not in less.
-- Hints. After every first command in every puzzle, they lead to a catch unless that search finds none.
-- That the mouse, touch and keyboard controls call the proved functions, through session.stet.
-- That every catch does get scored, that scores.stet saves and reads back just what scoring gives, the medals, and that no two puzzles share a title.
+- Which commands are offered, and so can be previewed. rulebook.tests compares them, and each beat of random commands, with a slow, plain version of the rules, for one to nine musicians anywhere on the field. It compares the beats in each inning too.
+- That each inning can be won at par, and by a search that tries every command, not in less. Every catch at par in inning 3 gives the tuba another guide.
+- Hints. After every first command in every inning, they lead to a catch unless that search finds none.
+- That the mouse, touch and keyboard controls call the proved functions, through session.stet and workshop.stet.
+- The editor's changes and its Undo. change.tests compares random changes with a plain model of the rules.
+- That a search says that it's thinking, that a late hint is dropped, and that the par on show is looked up for the layout on show.
+- My puzzles, in one tab and in two, and what opening a link does and doesn't save.
+- That every catch does get scored, that scores.stet saves and reads back just what scoring gives, the medals, and that no two innings share a title.
 - All that the page draws and says, including a preview's chalk marks and its list of who is blocked.
 
-No test listens to the sound.
+No test listens to the sound, or makes a search's worker fail to load. The tests run searches on the page's own thread, so real workers were only tried by hand.
 
 ## The code
 It's all in site/src.
@@ -86,13 +110,15 @@ It's all in site/src.
 | Part | Files |
 |-|-|
 | The rules | grid, field, chain, band, adoption, march, game |
-| What follows from them, as proofs | promises, one_outcome |
-| The puzzles | innings, puzzle, sketch, solver, hint, scorecard |
+| What follows from them, as proofs | promises, one_outcome, par |
+| The puzzles | innings, puzzle, sketch, challenge, solver, hint, scorecard |
+| Made puzzles | layout, change, tool, design, draft, verdict, packing |
 | Working out what to show | forecast, commentary, aiming, pose, point, roster |
 | The page's state | play, session, parade, scores, keys, music |
-| The picture | stage, scenery, obstacles, formation, figure, arrow, ball, plan, controls, fanfare |
-| The rest of the page | app, masthead, scoreboard, dugout, caption, lineup, help |
+| The state of made puzzles | workshop, editor_keys, umpire, shelf, usher, address |
+| The picture | stage, scenery, obstacles, formation, figure, arrow, ball, plan, controls, fanfare, worksite |
+| The rest of the page | app, masthead, scoreboard, dugout, caption, lineup, help, lobby, workbench, library, share |
 
-To add a puzzle, sketch it in innings.stet with its answer. The tests check the answer and the par. A hint searches as many commands ahead as the par, so time it before you add a par above 4.
+To add an inning, sketch it in innings.stet with its answer. The tests check the answer and the par. A hint searches as many commands ahead as the par, so time it before you add a par above 4. The slowest searches that were tried, for nine musicians and no catch in four, take about two seconds in Chromium.
 
-The page uses Stet's look, icons, dialog, shortcuts, tooltips and tree_view. It leaves out undo, since a claim can't read the steps that it keeps; toasts, since its messages belong beside the field and have to stay until they're read; and sortable, since a drag here is a move on a grid and not a change of order.
+The page uses Stet's look, icons, dialog, shortcuts, tooltips, tree_view, data_table and, in the editor, undo. It leaves out undo in a game, since a claim can't read the steps that it keeps; tree_view's movable, since it also reorders siblings and gives no reason for a move that it won't make; tabs, since the tools have no panels; toasts, since its messages belong with the field and have to stay until they're read; and sortable, since a drag here is a move on a grid and not a change of order.
