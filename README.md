@@ -35,20 +35,27 @@ Where the brief is silent, this page decides:
 
 Pick a tool and then a square, or drag anything to move it. With the Guide tool, pick a musician and then her guide, or drag from one to the other. On a keyboard, a letter picks a tool, the arrows move the cursor, a number takes it to a musician, and Enter uses the tool. Delete removes, and U undoes.
 
-From the ticket:
+"Follow nearest", or the key A, redraws the guides in one press.
+
+From the tickets:
 - A band has two to nine musicians, numbered from 1 without gaps. No. 1 is the leader, and is never the tuba. Neither she nor the tuba can be removed.
 - A new musician takes the next number and follows No. 1. When one is removed, her direct followers take her guide, and higher numbers move down by one.
 - A guide that's set in the editor needn't be near or in sight.
+- Follow nearest has everyone but the leader take the nearest guide in sight, as she would in a game, with ties to the lower number. The tuba chooses, and may be chosen, like anyone else. One who sees nobody keeps her guide.
+- It changes only guides, and the caption says how many. It's one change, which one Undo takes back, and if no guide changes there's nothing to undo.
 - No two musicians or obstacles share a square. The ring may lie under any musician but the tuba, and never under a fence or a mascot.
 - A title has up to 40 characters.
 - Par is worked out after each change, up to four commands. Only a puzzle with a par can be played or shared, and it plays as an inning does.
 - A search, for par or for a hint, never freezes the page. It says that it's thinking, and its result is dropped if the position has changed.
-- "My puzzles" keeps them, finished or not. A best score belongs to the exact layout, which is everything but the title, and never affects the twelve innings.
+- "My puzzles" keeps them, finished or not. A new puzzle joins it only once its field or title is changed, or it's played or shared.
+- A best score belongs to the exact layout, which is everything but the title, and never affects the twelve innings.
 - A link holds the whole puzzle. Opening it works out its par afresh, starts it, and adds it to My puzzles unless that layout is there already. One that can't be read, breaks a rule or has no par gets a message and the usual innings, and changes nothing that's saved.
 
-Where the ticket is silent, this page decides:
-- A puzzle joins My puzzles as soon as it's made, and every change is saved at once. The list is in order of title, and a blank title shows as "Untitled". A title's characters are Unicode code points, so some emoji count as several.
-- The address names the puzzle that's being edited or played, so a reload comes back to it. Undo outlasts a game of that puzzle, but not a reload, or a change to it in another tab, which the editor takes up.
+Where the tickets are silent, this page decides:
+- In Follow nearest, as in a game, they choose once each, in uniform order, and pass over their own followers, so guides never circle. A follower who chooses later may leave, so a second press can change more guides. Holding the key down is one press.
+- An edit that's refused or changes nothing doesn't add a new puzzle to My puzzles, and undoing every change doesn't take one out. It's shared as soon as Share shows its link.
+- Every change is saved at once. The list is in order of title, and a blank title shows as "Untitled". A title's characters are Unicode code points, so some emoji count as several.
+- The address names the puzzle that's being edited or played, so a reload comes back to it. If it isn't in My puzzles, a reload of the editor goes back to the innings. Undo outlasts a game of that puzzle, but not a reload, or a change to it in another tab, which the editor takes up.
 - Par is never saved. My puzzles works it out again after a reload.
 - A best score outlasts its puzzle, and comes back with the same layout.
 - A link to a layout that's there already plays under the link's title, and renames nothing. Edit opens the one that was there.
