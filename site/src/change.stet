@@ -1,5 +1,7 @@
 // What the maker of a puzzle can do to its field. Each change redraws the chart, and `Layout.of`
 // decides whether that's allowed.
+import ./adoption { adopt_nearest }
+import ./band { Band }
 import ./chain { leader }
 import ./field { Field }
 import ./grid { Square }
@@ -17,6 +19,7 @@ pub type Change =
   | set_guide(follower: Square, guide: Square)
   | choose_tuba(Square)
   | clear_obstacles
+  | follow_nearest
 
 pub type Refusal =
   | breaks(Fault)
@@ -84,6 +87,7 @@ pub fn changed(layout: Layout, change: Change) -> Layout fails Refusal {
       chart.guides[musician_at(layout, follower)] = musician_at(layout, guide)
     :choose_tuba(square) => chart.tuba = musician_at(layout, square)
     :clear_obstacles => chart.field = Field {}
+    :follow_nearest => chart.guides = following_nearest(layout.band).chain.guides
   }
 
   Layout.of(chart) catch fault { fail :breaks(fault) }
@@ -125,6 +129,14 @@ fn without(layout: Layout, gone: Size) -> Chart fails Refusal {
 
 fn renumbered(musician: Size, gone: Size) -> Size {
   if musician > gone { musician - 1 } else { musician }
+}
+
+// Everyone chooses once, in uniform order, as those who are blocked in a game do.
+fn following_nearest(start: Band) -> Band {
+  var band = copy start
+  for musician in 1..start.size() { adopt_nearest(edit band, musician) }
+
+  band
 }
 
 fn moved(squares: [Square], from: Square, to: Square) -> List<Square> {

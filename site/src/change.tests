@@ -1,5 +1,6 @@
-import ./helpers { at, links }
+import ./helpers { at, band_of, links, random_band }
 import ./innings { puzzles }
+import ./layout { chart_of }
 
 fn inning(number: Int) -> Layout { puzzles[number - 1].layout() }
 
@@ -44,6 +45,26 @@ test "a guide needn't be near or in sight" {
   layout = changed(inning(4), :add_musician(at(1, 4)))
   expect not layout.band.field.has_clear_view(at(1, 4), at(9, 6))
   expect links(changed(layout, :set_guide(at(1, 4), at(9, 6))).band) == "2>1 3>1 4>2 5>3 6>5"
+}
+
+// The guides after Follow nearest, in a band whose tuba is No. 2.
+fn after_following(picture: Str, guides: Str = "") -> Text {
+  before = Layout.of(chart_of(band_of(picture, guides), 1, at(9, 7)))
+  links(changed(before, :follow_nearest).band)
+}
+
+test "in Follow nearest, two who are nearest each other choose in uniform order" {
+  expect after_following("1 . . 2 3") == "2>3 3>1"
+  expect after_following("1 . . 3 2") == "2>3 3>1"
+}
+
+test "in Follow nearest, one who sees only her own followers keeps her guide" {
+  expect after_following("1 4 M 2 3", "2>4 3>2") == "2>4 3>2 4>1"
+}
+
+test "a follower who leaves in one Follow nearest can be chosen in the next" {
+  expect after_following("2 . 3 4 1", "3>2") == "2>4 3>4 4>1"
+  expect after_following("2 . 3 4 1", "2>4 3>4") == "2>3 3>4 4>1"
 }
 
 // The field as a grid of tokens. A musician's token never changes, and her number is her place in
@@ -113,9 +134,30 @@ fn Model.after(take self, change: Change) -> Model? {
     :set_guide(follower, guide) => @guide_of[try @musician(follower)] = try @musician(guide)
     :choose_tuba(square) => @tuba = try @musician(square)
     :clear_obstacles => @pieces.retain((_, token) => token >= 0)
+    :follow_nearest => for token in @roll[1..].list() {
+      if @nearest_to(token) is some(guide) { @guide_of[token] = guide }
+    }
   }
 
   self
+}
+
+// Of those that she can see, and could follow without making a circle.
+fn Model.nearest_to(self, token: Int) -> Int? {
+  here = try @pieces.keys().first_where(square => @pieces.get(square) == token)
+  var choices = List<(Int, Int, Int)>()
+  for there, other in @pieces {
+    if other < 0 { continue }
+    var trial = copy self
+    trial.guide_of[token] = other
+    is_hidden =
+      @pieces.any((square, piece) => piece == mascot_token and square.is_between(here, there))
+    if is_hidden or not trial.is_allowed() { continue }
+    distance = (here.column - there.column).pow(2) + (here.row - there.row).pow(2)
+    choices.push((distance, @number(other), other))
+  }
+
+  (try choices.min()).2
 }
 
 fn Model.is_allowed(self) -> Bool {
@@ -173,5 +215,13 @@ test "any changes do just what a plain model of the rules does" (
         expect changed(layout, change) fails _
       }
     }
+  }
+}
+
+test "Follow nearest does what the model does, in any band of two to nine" (seed: u32) {
+  for size in 2..=9 {
+    band = random_band(seed, size)
+    before = Layout.of(chart_of(band, size - 1, band.squares[leader]))
+    expect model_of(changed(before, :follow_nearest)) == model_of(before).after(:follow_nearest)
   }
 }
