@@ -21,6 +21,18 @@ pub fn Draft.apply(edit self, change: Change) fails Refusal {
   @history.record(replace(edit @design.layout, next))
 }
 
+// Returns how many guides it changed.
+pub fn Draft.follow_nearest(edit self) -> Size {
+  before = copy @design.layout.band.chain.guides
+  @apply(:follow_nearest) catch _ { panic("guides that are chosen as in a game break no rule") }
+  var count: Size = 0
+  for musician, guide in @design.layout.band.chain.guides {
+    if guide != before[musician] { count += 1 }
+  }
+
+  count
+}
+
 pub fn Draft.can_undo(self) -> Bool { @history.can_undo() }
 
 pub fn Draft.undo(edit self) { @history.undo(edit @design.layout) }

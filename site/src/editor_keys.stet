@@ -5,7 +5,17 @@ import ./layout { Layout }
 import ./tool { Tool }
 import ./workshop
 
-pub type Shortcut = choose(Tool) | find(Size) | step(Direction) | use_tool | remove | let_go | undo
+pub type Shortcut =
+  | choose(Tool)
+  | find(Size)
+  | step(Direction)
+  | use_tool
+  | remove
+  | follow_nearest
+  | let_go
+  | undo
+
+pub const follow_nearest_letter = "a"
 
 var listener = shortcuts.Listener()
 
@@ -15,6 +25,7 @@ pub const general: List<Command<Shortcut>> = Tool.all.map(tool => Command {
   keys: tool.letter,
 })
   + [
+    Command { id: Shortcut.follow_nearest, label: "Follow nearest", keys: follow_nearest_letter },
     Command { id: Shortcut.let_go, label: "Let go", keys: "escape" },
     Command { id: Shortcut.undo, label: "Undo", keys: "u" },
   ]
@@ -38,7 +49,10 @@ pub fn press(event: KeyEvent, layout: Layout) {
     commands.push(Command { id: :find(musician), label: "Find", keys: "{musician + 1}" })
   }
 
-  if @listener.press(event, commands) is some(shortcut) { run(shortcut, layout) }
+  shortcut = @listener.press(event, commands) else return
+
+  // A key that's held down would replace the caption's count, and could add changes to undo.
+  if shortcut != :follow_nearest or not event.repeat { run(shortcut, layout) }
 }
 
 pub fn press_on_field(event: KeyEvent, layout: Layout) {
@@ -59,6 +73,7 @@ fn run(shortcut: Shortcut, layout: Layout) {
     :step(way) => if workshop.cursor.next(way) is some(square) { workshop.point_at(square) }
     :use_tool => workshop.press(workshop.cursor)
     :remove => workshop.apply(:remove(workshop.cursor))
+    :follow_nearest => workshop.follow_nearest()
     :let_go => workshop.let_go()
     :undo => workshop.undo_change()
   }

@@ -1,5 +1,5 @@
 import test_tabs { BrowserTab, css, open_tab }
-import ./screen { Drawn, drawn, place_of, plot, press_all, status }
+import ./screen { Drawn, drawn, make_from, place_of, plot, press_all, status }
 
 with test_tabs
 
@@ -40,6 +40,15 @@ test "the cursor stops at the wall, and a key that's held down presses just once
   tab.key_repeat("enter")
   tab.key_up("enter")
   expect drawn(tab).fences == 1 and status(tab) == "Pick a square for a fence."
+}
+
+test "holding down the key for Follow nearest is one press" {
+  tab = open_tab("/")
+  make_from(tab, 8)
+  tab.key_down("a")
+  tab.key_repeat("a")
+  tab.key_up("a")
+  expect status(tab) == "2 guides changed."
 }
 
 test "Escape and Undo let go of what's held, and call off a drag" {

@@ -23,6 +23,10 @@ pub view Help(on.close) {
         "Pick a tool, and then a square. On a keyboard, the arrows move the cursor, a number takes "
         "it to a musician, and " <KeyCaps keys="enter"/> " uses the tool."
       </p>
+      <p class="muted">
+        "Follow nearest has everyone but the leader adopt the nearest guide in sight, as if she "
+        "were blocked. They choose in uniform order, and one Undo takes it all back."
+      </p>
       <shortcuts.Sheet commands={editor_keys.general}/>
       <button class="primary" on.click={on.close()}>"Play ball"</button>
     </div>

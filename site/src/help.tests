@@ -14,3 +14,10 @@ test "keys do nothing to the game while the help is open" {
   tab.press("r")
   expect tab.count(css(".given")) == 0
 }
+
+test "the help tells of Follow nearest, and lists its key" {
+  tab = open_tab("/")
+  tab.click("How to play")
+  expect tab.has_text(css(".help"), "Follow nearest has everyone but the leader adopt")
+  expect tab.texts(css(".help dl"))[1].contains("Follow nearest A ")
+}

@@ -18,9 +18,9 @@ section button:hover:enabled { background: #323d78 }
 .tools button[aria-pressed="true"] { background: var(--brass); color: var(--ink) }
 
 @media (hover: hover) {
-  .tools button { position: relative }
+  button[aria-keyshortcuts] { position: relative }
 
-  .tools button::after {
+  button[aria-keyshortcuts]::after {
     content: attr(aria-keyshortcuts) / "";
     position: absolute;
     inset: 0.2rem 0.4rem auto auto;

@@ -4,6 +4,7 @@ import ./caption { Strip }
 import ./change { piece_at }
 import ./design { Design }
 import ./draft { Draft }
+import ./editor_keys
 import ./lineup { Outline }
 import ./roster { mention }
 import ./scoreboard { Award }
@@ -32,9 +33,15 @@ pub view Advice(draft: Draft) {
   layout = draft.design.layout
 
   <Strip>
-    if workshop.objection is some(words) {
-      <strong>"Not allowed."</strong>
-      " {words}"
+    if workshop.remark is some(remark) {
+      match remark {
+        :objection(words) => {
+          <strong>"Not allowed."</strong>
+          " {words}"
+        }
+        :guides_changed(0) => "No guide changed."
+        :guides_changed(count) => "{count.with_noun("guide", "guides")} changed."
+      }
     } else if workshop.held is some(square) and piece_at(layout, square) is some(piece) {
       name: Text = match piece {
         :musician(musician) => mention(musician, layout.tuba)
@@ -75,6 +82,13 @@ pub view Toolbox(draft: Draft) {
         </button>
       }
     </div>
+    <button
+      aria-keyshortcuts={editor_keys.follow_nearest_letter}
+      on.click={workshop.follow_nearest()}
+    >
+      <Icon name={icons.waypoints}/>
+      "Follow nearest"
+    </button>
     <div class="buttons">
       <button disabled={not draft.can_undo()} on.click={workshop.undo_change()}>
         <Icon name={icons.undo_2}/>

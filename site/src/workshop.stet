@@ -9,6 +9,9 @@ import ./tool { Tool }
 // The pointer that's down on the field, and the square that it went down on.
 pub data Drag { pointer: Int, from: Square }
 
+// Why an edit was refused, or how many guides Follow nearest changed.
+pub type Remark = objection(Text) | guides_changed(Size)
+
 // The editor is open while there's a draft.
 pub var draft: Draft? = none
 
@@ -22,8 +25,8 @@ pub var cursor = Square { column: 0, row: 0 }
 pub var held: Square? = none
 pub var drag: Drag? = none
 
-// Why the latest edit was refused, until the maker turns to something else.
-pub var objection: Text? = none
+// What there is to say of the latest edit, until the maker turns to something else.
+pub var remark: Remark? = none
 
 pub live is_open = @draft is not none
 
@@ -59,7 +62,7 @@ pub fn close() {
 pub fn let_go() {
   @held = none
   @drag = none
-  @objection = none
+  @remark = none
 }
 
 pub fn choose(next: Tool) {
@@ -75,7 +78,7 @@ pub fn press(square: Square) {
   let_go()
   @cursor = square
   gesture = @tool.press(current.design.layout, first, square) catch refusal {
-    @objection = refusal.words()
+    @remark = :objection(refusal.words())
     return
   }
 
@@ -102,10 +105,17 @@ pub fn apply(change: Change) {
   let_go()
   edit current = @draft else return
   current.apply(change) catch refusal {
-    @objection = refusal.words()
+    @remark = :objection(refusal.words())
     return
   }
 
+  save()
+}
+
+pub fn follow_nearest() {
+  let_go()
+  edit current = @draft else return
+  @remark = :guides_changed(current.follow_nearest())
   save()
 }
 
@@ -118,7 +128,7 @@ pub fn undo_change() {
 pub fn retitle(typed: Str) {
   let_go()
   title = Title.of(typed) else {
-    @objection = "A title has 40 characters at most."
+    @remark = :objection("A title has 40 characters at most.")
     return
   }
 
