@@ -20,7 +20,8 @@ pub live is_thinking = open.running
 pub var arrivals = 0
 
 live on_show: Href = if workshop.draft is some(draft) {
-  "/#edit={draft.id}"
+  // A reload can't come back to a puzzle that isn't kept, and would take its id for a bad link.
+  if shelf.ids.has(draft.id) { "/#edit={draft.id}" } else { "/" }
 } else if session.challenge is :made(made) {
   path_to(made)
 } else {
@@ -82,7 +83,7 @@ fn start(design: Design) {
     return
   }
 
-  if shelf.find(made.id) is none { shelf.keep(made.id, made.design()) }
+  shelf.add(made.id, made.design())
   if workshop.is_open or (session.inning, session.game.commands) != before {
     @notice = "That link's puzzle is waiting in My puzzles."
   } else {

@@ -4,7 +4,14 @@ import ./change { Change, Refusal, changed }
 import ./design { Design, Title }
 import ./layout { Layout }
 
-pub type Draft { pub readonly id: Text, pub readonly design: Design, history: History<Layout> }
+pub type Draft {
+  pub readonly id: Text,
+  pub readonly design: Design,
+
+  // Whether its field or its title has ever been changed, even if that was taken back.
+  pub readonly is_edited: Bool = false,
+  history: History<Layout>,
+}
 
 pub fn Draft.new(take id: Text, take design: Design) -> Draft {
   Draft { id, design, history: History<Layout>.new(max_steps: Size.max_items()) }
@@ -19,6 +26,7 @@ pub fn Draft.apply(edit self, change: Change) fails Refusal {
   // Undo would seem to do nothing if it had to step over this.
   if next.chart() == @design.layout.chart() { return }
   @history.record(replace(edit @design.layout, next))
+  @is_edited = true
 }
 
 // Returns how many guides it changed.
@@ -37,4 +45,8 @@ pub fn Draft.can_undo(self) -> Bool { @history.can_undo() }
 
 pub fn Draft.undo(edit self) { @history.undo(edit @design.layout) }
 
-pub fn Draft.retitle(edit self, take title: Title) { @design.title = title }
+pub fn Draft.retitle(edit self, take title: Title) {
+  if title == @design.title { return }
+  @design.title = title
+  @is_edited = true
+}

@@ -14,6 +14,7 @@ test "Undo takes back each change in turn, and skips those that did nothing" (
     if draft.design.layout.chart() != charts.last() { charts.push(draft.design.layout.chart()) }
   }
 
+  expect draft.is_edited == (charts.size > 1)
   draft.retitle("Kept")
   for done, chart in reverse charts {
     expect draft.design.layout.chart() == chart and draft.can_undo() == (done > 0)

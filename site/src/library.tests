@@ -5,7 +5,9 @@ import ./helpers { forged }
 import ./innings { puzzles }
 import ./layout { Chart }
 import ./packing { pack }
-import ./screen { drawn, listed, make_case_one, make_from, order, par, use_tool }
+import ./screen {
+  drawn, let_think, listed, make_case_one, make_from, order, par, press_all, status, use_tool,
+}
 
 with test_tabs
 
@@ -53,6 +55,68 @@ test "after a reload, unfinished work is still in the editor" {
   tab.click("Done")
   tab.reload()
   expect tab.is_visible("Inning 1 · Par 1") and listed(tab).size == 1
+}
+
+test "a look at the editor leaves nothing in the list, but a change or a game does" {
+  tab = open_tab("/")
+  for _ in 0..3 {
+    tab.click("Make a puzzle")
+    tab.click("Done")
+  }
+
+  expect listed(tab) == []
+  tab.click("Close")
+  tab.click("Make a puzzle")
+  use_tool(tab, "Fence", [(1, 1)])
+  expect listed(tab) == ["Untitled Par 1"]
+  tab.click("Close")
+  tab.click("Make a puzzle")
+  let_think(tab)
+  tab.click("Play")
+  expect listed(tab) == ["Untitled Par 1", "Untitled Par 1"]
+}
+
+test "a new puzzle joins the list once it's titled, shared or changed, even if that's undone" {
+  tab = open_tab("/")
+  make_from(tab, 6)
+  let_think(tab)
+  way = each("title", "share", "undone")
+  match way {
+    "title" => tab.type("Title", "Named")
+    "share" => tab.click("Share")
+    else => press_all(tab, "a u")
+  }
+
+  tab.reload()
+  expect tab.is_visible("The field, to edit")
+  expect listed(tab) == [if way == "title" { "Named Par 2" } else { "Untitled Par 2" }]
+}
+
+test "edits that are refused or change nothing save nothing, and a reload shows the innings" {
+  tab = open_tab("/")
+  make_case_one(tab, "Kept")
+  tab.click("Follow nearest")
+  saved = tab.stored(:local, "my-puzzles")
+  tab.click("Make a puzzle")
+  press_all(tab, "u a")
+  use_tool(tab, "Ring", [(8, 6), (2, 6)])
+  use_tool(tab, "Guide", [(2, 6), (4, 5)])
+  tab.paste("Title", "x".repeat(41))
+  expect status(tab) == "Not allowed. A title has 40 characters at most."
+  expect tab.stored(:local, "my-puzzles") == saved
+  tab.reload()
+  expect tab.is_visible("Inning 1 · Par 1") and not tab.is_visible(role(:alert))
+  expect listed(tab) == ["Kept Par 2"]
+}
+
+test "an untouched puzzle that's in the list already stays, through another look at it" {
+  packed = pack(Design { title: "", layout: puzzles[0].layout() })
+  tab = open_tab("/")
+  tab.store(:local, "my-puzzles", "\{\"packed\":\{\"a\":\"{packed}\"}}")
+  tab.visit("/#edit=a")
+  tab.reload()
+  tab.click("Done")
+  expect listed(tab) == ["Untitled Par 1"]
 }
 
 test "deleting asks first, and takes just that puzzle off the list and the field" {

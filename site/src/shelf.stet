@@ -24,6 +24,11 @@ fn Shelf.find(self, id: Str) -> Design? {
 
 pub fn keep(id: Str, design: Design) { @saved.change(it => it.packed[id] = pack(design)) }
 
+// Keeps a puzzle, unless there's one under this id already.
+pub fn add(id: Str, design: Design) {
+  if find(id) is none { keep(id, design) }
+}
+
 // The id of a puzzle with this layout, and with this title too if there is one. Otherwise it's new.
 pub fn id_for(design: Design) -> Text {
   alike = @ids.filter(id => find(id)?.layout.chart() == design.layout.chart())

@@ -14,16 +14,19 @@ pub fn go_to_inning(inning: Size) {
 
 pub fn make_puzzle() {
   layout = workshop.draft?.design.layout else session.challenge.layout()
-  edit_puzzle(page.uuid(), Design { title: "", layout })
+  open_editor(page.uuid(), Design { title: "", layout })
 }
 
 // Edits the puzzle that's kept under this id. If there's none, `design` is kept there first.
 pub fn edit_puzzle(id: Str, design: Design) {
-  if shelf.find(id) is none { shelf.keep(id, design) }
+  shelf.add(id, design)
+  open_editor(id, shelf.find(id) else design)
+}
 
+fn open_editor(id: Str, design: Design) {
   // The editor closes onto the innings, and never onto an older layout of its own puzzle.
   session.return_to_innings()
-  workshop.open(id, shelf.find(id) else design)
+  workshop.open(id, design)
 }
 
 pub fn play_puzzle(made: Made) {

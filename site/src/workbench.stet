@@ -58,7 +58,10 @@ pub view Advice(draft: Draft) {
       <button
         class="primary"
         disabled={made is none}
-        on.click={if made is some(it) { usher.play_puzzle(it) }}
+        on.click={
+          workshop.add_to_shelf()
+          usher.play_puzzle(made else return)
+        }
       >
         "Play"
       </button>
@@ -101,7 +104,7 @@ pub view Toolbox(draft: Draft) {
         <Icon name={icons.brush_cleaning}/>
         "Clear obstacles"
       </button>
-      <ShareButton class="panel" made={umpire.playable(draft.id, draft.design)}>
+      <ShareButton class="panel" made={umpire.playable(draft.id, draft.design)} on.click={workshop.add_to_shelf()}>
         <Icon name={icons.share_2}/>
         "Share"
       </ShareButton>

@@ -136,6 +136,11 @@ pub fn retitle(typed: Str) {
   save()
 }
 
+// A new puzzle that's played or shared joins My puzzles, even if it hasn't been edited.
+pub fn add_to_shelf() {
+  if @draft is some(current) { shelf.add(current.id, current.design) }
+}
+
 fn save() {
-  if @draft is some(current) { shelf.keep(current.id, current.design) }
+  if @draft is some(current) and current.is_edited { shelf.keep(current.id, current.design) }
 }
