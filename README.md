@@ -84,7 +84,8 @@ Over a whole command:
 
 In a made puzzle, whether it's edited, saved or from a link:
 - The rules under "Always" hold, and no two obstacles share a square. There are two to nine musicians, the leader isn't the tuba, and the ring is under neither the tuba nor an obstacle (layout.stet).
-- A new musician takes the next number and follows No. 1. Removing one never takes the leader or the tuba, gives her followers her guide, and moves higher numbers down (change.stet). A refused change leaves the draft as it was (draft.stet). Which changes are refused, and what the other kinds do, is only tested.
+- A new musician takes the next number and follows No. 1. Removing one never takes the leader or the tuba, gives her followers her guide, and moves higher numbers down (change.stet). A refused change leaves the draft as it was (draft.stet). Which changes are refused, and what the kinds that aren't named here do, is only tested.
+- Follow nearest is never refused, and changes only guides. Everyone but the leader chooses in uniform order, by the rule for those who are blocked in a beat (change.stet). The count that it gives is the number of guides that changed. One Undo then gives back the puzzle exactly as it was, and if the count is 0, the draft and its Undo are untouched (draft.stet). Which squares a mascot hides, and that the caption shows that count, is only tested.
 - Its par is the fewest commands that make the catch, out of all the commands that there are, and it has none just when four aren't enough (verdict.stet, solver.stet, par.stet).
 - A par is only ever looked up for the layout that it was worked out for (verdict.stet). Only a puzzle with a par can be played or shared, and it's played from that layout with par plus one commands (challenge.stet).
 - Whatever is packed for a link or for storage unpacks to the same title and layout (packing.stet). Carrying that text in the address and in storage is only tested.
@@ -103,9 +104,9 @@ In the page's state:
 - That each inning can be won at par, and by a search that tries every command, not in less. Every catch at par in inning 3 gives the tuba another guide.
 - Hints. After every first command in every inning, they lead to a catch unless that search finds none.
 - That the mouse, touch and keyboard controls call the proved functions, through session.stet and workshop.stet.
-- The editor's changes and its Undo. change.tests compares random changes with a plain model of the rules.
+- The editor's other changes, and their Undo. change.tests compares random changes with a plain model of the rules.
 - That a search says that it's thinking, that a late hint is dropped, and that the par on show is looked up for the layout on show.
-- My puzzles, in one tab and in two, and what opening a link does and doesn't save.
+- My puzzles, in one tab and in two, when a new puzzle joins it, and what opening a link does and doesn't save.
 - That every catch does get scored, that scores.stet saves and reads back just what scoring gives, the medals, and that no two innings share a title.
 - All that the page draws and says, including a preview's chalk marks and its list of who is blocked.
 

@@ -6,6 +6,7 @@ import ./chain { leader }
 import ./field { Field }
 import ./grid { Square }
 import ./layout { Chart, Fault, Layout }
+import ./march { chose_in_turn, is_her_turn }
 
 pub type Piece = musician(Size) | fence | mascot | ring
 
@@ -62,6 +63,12 @@ pub fn changed(layout: Layout, change: Change) -> Layout fails Refusal {
     if succeeds and change == :remove(square) { is_without(result, layout, gone) }
   }
 
+  claim if change == :follow_nearest {
+    succeeds
+      and differs_only_in_guides(result, layout)
+      and all_chose_in_turn(layout.band, result.band)
+  }
+
   var chart = layout.chart()
   match change {
     :add_musician(square) => {
@@ -91,6 +98,18 @@ pub fn changed(layout: Layout, change: Change) -> Layout fails Refusal {
   }
 
   Layout.of(chart) catch fault { fail :breaks(fault) }
+}
+
+// A musician's number is her place in `squares`, and the leader is always the first.
+pub spec fn differs_only_in_guides(after: Layout, before: Layout) -> Bool {
+  after.band.squares == before.band.squares
+    and after.band.field == before.band.field
+    and (after.tuba, after.mark) == (before.tuba, before.mark)
+}
+
+// Everyone but the leader chose by the rule for those who are blocked in a game.
+pub spec fn all_chose_in_turn(before: Band, after: Band) -> Bool {
+  every musician in 1..before.size() { chose_in_turn(before, after, musician) }
 }
 
 // `gone` is neither the leader nor the tuba. Her direct followers take her guide, and higher
@@ -133,8 +152,22 @@ fn renumbered(musician: Size, gone: Size) -> Size {
 
 // Everyone chooses once, in uniform order, as those who are blocked in a game do.
 fn following_nearest(start: Band) -> Band {
+  claim result.squares == start.squares and result.field == start.field
+  claim all_chose_in_turn(start, result)
+
   var band = copy start
-  for musician in 1..start.size() { adopt_nearest(edit band, musician) }
+  for musician in 1..start.size() {
+    invariant band.squares == start.squares and band.field == start.field
+    invariant every later in musician..start.size() {
+      band.chain.guides[later] == start.chain.guides[later]
+    }
+
+    invariant every earlier in 1..musician { chose_in_turn(start, band, earlier) }
+
+    spec turn = band
+    adopt_nearest(edit band, musician)
+    prove is_her_turn(turn, start, band, musician)
+  }
 
   band
 }

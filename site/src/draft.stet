@@ -1,6 +1,6 @@
 // The puzzle that's in the editor, and its earlier layouts.
 import extra/undo { History }
-import ./change { Change, Refusal, changed }
+import ./change { Change, Refusal, all_chose_in_turn, changed, differs_only_in_guides }
 import ./design { Design, Title }
 import ./layout { Layout }
 
@@ -12,6 +12,8 @@ pub type Draft {
   pub readonly is_edited: Bool = false,
   history: History<Layout>,
 }
+  // There's room to remember a change.
+  claim @history.max_steps > 0
 
 pub fn Draft.new(take id: Text, take design: Design) -> Draft {
   Draft { id, design, history: History<Layout>.new(max_steps: Size.max_items()) }
@@ -31,6 +33,19 @@ pub fn Draft.apply(edit self, change: Change) fails Refusal {
 
 // Returns how many guides it changed.
 pub fn Draft.follow_nearest(edit self) -> Size {
+  spec had = old @design.layout.band.chain.guides
+  claim differs_only_in_guides(@design.layout, old @design.layout)
+  claim all_chose_in_turn(old @design.layout.band, @design.layout.band)
+  claim result == range_list(0, had.size)
+    .count(musician => @design.layout.band.chain.guides[musician] != had[musician])
+
+  // One Undo gives back every guide. If none changed, there's nothing new to undo.
+  claim if result > 0 { identical(after_one_undo(self), old @design) }
+  claim if result == 0 { identical(self, old self) }
+
+  // It's never refused.
+  claim never panics except ["deep recursion"]
+
   before = copy @design.layout.band.chain.guides
   @apply(:follow_nearest) catch _ { panic("guides that are chosen as in a game break no rule") }
   var count: Size = 0
@@ -49,4 +64,10 @@ pub fn Draft.retitle(edit self, take title: Title) {
   if title == @design.title { return }
   @design.title = title
   @is_edited = true
+}
+
+spec fn after_one_undo(start: Draft) -> Design {
+  var draft = start
+  draft.undo()
+  draft.design
 }

@@ -62,7 +62,7 @@ pub spec fn is_beat(
   }
 }
 
-spec fn chose_in_turn(before: Band, after: Band, musician: Size) -> Bool {
+pub spec fn chose_in_turn(before: Band, after: Band, musician: Size) -> Bool {
   any turn: Band {
     is_her_turn(turn, before, after, musician)
       and is_her_choice(turn, musician, after.chain.guides[musician])

@@ -104,7 +104,11 @@ pub view Toolbox(draft: Draft) {
         <Icon name={icons.brush_cleaning}/>
         "Clear obstacles"
       </button>
-      <ShareButton class="panel" made={umpire.playable(draft.id, draft.design)} on.click={workshop.add_to_shelf()}>
+      <ShareButton
+        class="panel"
+        made={umpire.playable(draft.id, draft.design)}
+        on.click={workshop.add_to_shelf()}
+      >
         <Icon name={icons.share_2}/>
         "Share"
       </ShareButton>
