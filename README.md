@@ -64,47 +64,58 @@ Where the tickets are silent, this page decides:
 - A saved puzzle that can't be read or breaks a rule is listed as damaged, and can only be deleted.
 
 ## What's proved
-These hold for every band and field, whenever the call returns. A march is also proved to end without a panic, given enough stack and memory.
+These hold for every band and field. A march is also proved to finish without a crash, given enough stack and memory. The other rules say what's true if the code finishes.
+
+Two gaps are shared. Wherever someone chooses a guide, which squares a mascot hides is only tested. And the proofs are about the game and the puzzle that the page holds: that the controls act on them, and that the page draws and describes them rightly, is only tested.
 
 Always:
 - Everyone but the leader has exactly one guide. Following guides ends at the leader, and never circles (chain.stet).
 - No two musicians share a square, and nobody stands on a fence or a mascot (band.stet).
 
-In each beat of a command:
-- Only the commanded musician's branch moves, and by one square. She moves unless she's blocked, and as many step as can (band.stet).
+In each step of a command:
+- Only the commanded musician and her followers move, and by one square. She moves unless she's blocked, and as many of them step as can (band.stet).
 - The blocked are just those who tried to step and didn't, and each has something in front of her (band.stet).
-- Each of them then takes the nearest eligible guide, with ties to the lower number, or keeps hers if there's none. They choose in uniform order (adoption.stet, march.stet). Which squares a mascot hides is only tested.
+- Each of them then takes the nearest eligible guide, with ties to the lower number, or keeps hers if there's none. They choose in uniform order (adoption.stet, march.stet).
 - Nobody else's guide changes, and anyone who is neither blocked nor commanded keeps her offset (march.stet).
 
 Over a whole command:
-- It's one such beat for each of its steps, with its own musician and direction. It ends early just when she's blocked (march.stet).
-- She goes where she's sent, or as far as she can. Anyone else who is never blocked keeps her guide and her offset, and nobody outside the branch is touched (promises.stet).
+- Every step keeps those rules, for the musician and the direction that were given. The command ends early only if she's blocked, and then at once (march.stet).
+- She goes where she's sent, or as far as she can. Anyone else who is never blocked keeps her guide and her offset. Those who weren't following her are never moved or given another guide (promises.stet).
 - These rules allow just one outcome, for squares and for guides (one_outcome.stet).
-- The tuba is never given a command, no command is taken once the ball is down, and a catch means that the tuba is on the mark (game.stet).
+- The tuba is never given a command, no command is taken once the ball is down, and a catch means that the tuba is on the ring (game.stet).
 
 In a made puzzle, whether it's edited, saved or from a link:
 - The rules under "Always" hold, and no two obstacles share a square. There are two to nine musicians, the leader isn't the tuba, and the ring is under neither the tuba nor an obstacle (layout.stet).
-- A new musician takes the next number and follows No. 1. Removing one never takes the leader or the tuba, gives her followers her guide, and moves higher numbers down (change.stet). A refused change leaves the draft as it was (draft.stet). Which changes are refused, and what the kinds that aren't named here do, is only tested.
-- Follow nearest is never refused, and changes only guides. Everyone but the leader chooses in uniform order, by the rule for those who are blocked in a beat (change.stet). The count that it gives is the number of guides that changed. One Undo then gives back the puzzle exactly as it was, and if the count is 0, the draft and its Undo are untouched (draft.stet). Which squares a mascot hides, and that the caption shows that count, is only tested.
-- Its par is the fewest commands that make the catch, out of all the commands that there are, and it has none just when four aren't enough (verdict.stet, solver.stet, par.stet).
-- A par is only ever looked up for the layout that it was worked out for (verdict.stet). Only a puzzle with a par can be played or shared, and it's played from that layout with par plus one commands (challenge.stet).
-- Whatever is packed for a link or for storage unpacks to the same title and layout (packing.stet). Carrying that text in the address and in storage is only tested.
+- Par is the fewest commands that make the catch, and there's no par just when four aren't enough (verdict.stet, solver.stet, par.stet). This counts every possible command. That the page offers all the useful ones is only tested.
+- A par that's worked out for one layout is never taken for another's (verdict.stet).
+- Only a puzzle with a par can be played or shared, and it's played from its own layout with par plus one commands (challenge.stet).
+- The text that stands for it, in a link or in storage, reads back as the same title and layout (packing.stet). That the address and storage keep that text is only tested.
 
-In the page's state:
-- The game on show is the puzzle's start, changed only by the commands that it counts (play.stet). Reading an inning from its sketch is only tested.
-- Confirming gives the command that's previewed, and leaves everyone with the square and the guide that the preview has. With no preview, it does nothing (play.stet).
-- Picking a musician clears the preview and ends any drag, and a drag never outlasts a change to the game (play.stet).
+In the editor:
+- A new musician takes the next number and follows No. 1. The leader and the tuba are never removed. When anyone else is, her direct followers take her guide, and higher numbers move down by one (change.stet).
+- An edit that's refused changes nothing (draft.stet). Which edits are refused is only tested.
+- Follow nearest is never refused, and changes only guides. Everyone but the leader chooses once, in uniform order, as if she were blocked (change.stet).
+- Follow nearest counts the guides that it changed. If there are any, one Undo gives back the puzzle exactly as it was. If there are none, it adds nothing to undo (draft.stet).
+
+While you play:
+- The game is the puzzle's start, changed only by the commands that are counted as used (play.stet). That each inning starts as it's drawn in innings.stet is only tested.
+- Marching gives the command that's previewed, and leaves everyone with the square and the guide that the preview has. With no preview, it does nothing (play.stet).
+- Picking a musician clears the preview and ends any drag. A command or an Undo ends a drag too (play.stet).
 - Undo gives back the game exactly as it was before the latest command, all the way to the start (play.stet).
-- Scoring changes nothing unless the tuba is on the mark. It then keeps the lower of the commands used and the old best, under that inning's title or that made puzzle's layout alone. A made puzzle never changes the innings' scorecard (scorecard.stet).
-- The page only asks to score a puzzle in which it has just given a command. It writes to the browser's storage only then, to keep or delete a made puzzle, and when the sound is switched. It only deletes one after a yes (app.stet). This assumes that a page runs as Stet's experimental model says.
+- Only a catch changes a best score. It keeps the lower of the commands used and the old best, for that inning's title or that made puzzle's layout alone. So a made puzzle never changes an inning's score (scorecard.stet).
+
+In the browser's storage, if the page runs as Stet's experimental model says (app.stet):
+- A score is only recorded for a puzzle in which a command has just been given.
+- The page writes there only to record a score, to keep or delete a made puzzle, or to switch the sound.
+- Deleting a puzzle waits for a yes. That it deletes just that puzzle, and that saving one loses no other, is only tested.
 
 ## What's only tested
 - What a mascot hides. grid.tests compares every pair of squares with a walk along their line.
-- Which commands are offered, and so can be previewed. rulebook.tests compares them, and each beat of random commands, with a slow, plain version of the rules, for one to nine musicians anywhere on the field. It compares the beats in each inning too.
+- Which commands are offered, and so can be previewed. rulebook.tests compares them, and each step of random commands, with a slow, plain version of the rules, for one to nine musicians anywhere on the field. It compares the steps in each inning too.
 - That each inning can be won at par, and by a search that tries every command, not in less. Every catch at par in inning 3 gives the tuba another guide.
 - Hints. After every first command in every inning, they lead to a catch unless that search finds none.
 - That the mouse, touch and keyboard controls call the proved functions, through session.stet and workshop.stet.
-- The editor's other changes, and their Undo. change.tests compares random changes with a plain model of the rules.
+- The editor's other edits, and Undo after any edit but Follow nearest. change.tests compares random changes with a plain model of the rules.
 - That a search says that it's thinking, that a late hint is dropped, and that the par on show is looked up for the layout on show.
 - My puzzles, in one tab and in two, when a new puzzle joins it, and what opening a link does and doesn't save.
 - That every catch does get scored, that scores.stet saves and reads back just what scoring gives, the medals, and that no two innings share a title.
