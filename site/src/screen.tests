@@ -1,5 +1,6 @@
 // Ways for page tests to play the game, and to read back what's drawn.
-import test_tabs { BrowserTab, becomes_true, css }
+import test_tabs { BrowserTab, becomes_true, css, open_blank_tab }
+import ./point { Point }
 
 // Gives a command and watches the march, as in `order(tab, 3, "right 2")`.
 pub fn order(tab: BrowserTab, number: Int, march: Str) {
@@ -29,6 +30,65 @@ pub fn press_all(tab: BrowserTab, keys: Str) {
 pub fn select(tab: BrowserTab, number: Int) { tab.click(handle(number)) }
 
 pub fn handle(number: Int) -> Text { css(".handle[aria-label^='No. {number},']") }
+
+// Whoever is picked, by her uniform number.
+pub fn picked(tab: BrowserTab) -> Int? {
+  label = css(".handle[aria-pressed=true]")
+  if tab.count(label) == 0 { return none }
+  (try tab.name_of(label).strip_prefix("No. ")).cut(',').0.to_int()
+}
+
+// A finger or a mouse. It goes to points of the window, and doesn't follow a page that moves.
+pub data Hand { tab: BrowserTab, is_finger: Bool }
+
+pub fn open_window(width: Int, height: Int, is_finger: Bool) -> Hand {
+  tab = open_blank_tab()
+  if is_finger { tab.add_touch_screen() }
+  tab.resize(width, height)
+  tab.visit("/")
+  Hand { tab, is_finger }
+}
+
+pub fn Hand.press(self, at: Point) {
+  on_page = @on_page(at)
+  if @is_finger { return @tab.finger_down(css("main"), on_page.x, on_page.y) }
+  @tab.point_at(css("main"), on_page.x, on_page.y)
+  @tab.pointer_down()
+}
+
+pub fn Hand.slide(self, to: Point) {
+  Point { x, y } = @on_page(to)
+  if @is_finger { @tab.finger_move(css("main"), x, y) } else { @tab.point_at(css("main"), x, y) }
+}
+
+pub fn Hand.lift(self) {
+  if @is_finger { @tab.finger_up() } else { @tab.pointer_up() }
+}
+
+pub fn Hand.tap(self, at: Point) {
+  @press(at)
+  @lift()
+}
+
+pub fn Hand.drag(self, from: Point, to: Point) {
+  @press(from)
+  @slide(to)
+  @lift()
+}
+
+fn Hand.on_page(self, at: Point) -> Point {
+  page = @tab.bounding_box(css("main"))
+  at.plus(-page.x, -page.y)
+}
+
+// Where the middle of something is in the window.
+pub fn middle(tab: BrowserTab, target: Str) -> Point {
+  box = tab.bounding_box(target)
+  Point { x: box.x + box.width / 2.0, y: box.y + box.height / 2.0 }
+}
+
+// How far down the page has been scrolled.
+pub fn scrolled(tab: BrowserTab) -> F64 { -tab.bounding_box(css("main")).y }
 
 pub fn medals(tab: BrowserTab) -> Text { tab.texts(css(".medal")).join("") }
 
