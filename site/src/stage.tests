@@ -1,6 +1,12 @@
 // The field stays still under a player's hand, in windows that are too short for the whole page.
+import random
 import test_tabs { css, wait }
-import ./screen { handle, middle, open_window, order, picked, scrolled, status, watch }
+import ./commentary { describe_command }
+import ./innings { puzzles }
+import ./march
+import ./screen {
+  Hand, handle, middle, open_window, order, picked, press_all, scrolled, status, watch,
+}
 
 with test_tabs
 
@@ -50,4 +56,88 @@ test "on a phone, neither a number key nor a hint scrolls the page" {
   tab.tap("Hint")
   wait(1s)
   expect status(tab) == "No. 3 marches right 3. That's a catch!" and scrolled(tab) == 0.0
+}
+
+// Each of the page's layouts, and the sizes at which it changes from one to another.
+const windows: List<(Int, Int)> = [
+  (320, 568), (390, 844), (667, 375), (700, 700), (799, 500), (800, 320), (820, 1180), (1024, 577),
+]
+
+// Scrolls the page by chance, and returns a musician whose middle is then in the window.
+fn scroll_to_someone(hand: Hand, height: Int, edit rng: random.Rng) -> Int {
+  tab = hand.tab
+  number = 1 + rng.below(tab.count(css(".handle")))
+  wanted = F64(5 + rng.below(height - 10))
+  tab.scroll_by(css("#field"), 0.0, middle(tab, handle(number)).y - wanted)
+  number
+}
+
+test "in any window, however it's scrolled, no way of picking a musician moves the field" {
+  set_time_limit(300s)
+  seed = each(0..windows.size)
+  (width, height) = windows[seed]
+  var rng = random.new(seed)
+  hand = open_window(width, height, seed % 2 == 1)
+  tab = hand.tab
+  inning = rng.below(puzzles.size)
+  tab.click("Inning {inning + 1}, not caught yet")
+  for way in ["press", "key", "hint", "press", "key", "outline"] {
+    var number = scroll_to_someone(hand, height, edit rng)
+    row = css(".lineup .uniform", text: "No. {number}")
+    if way == "outline" { tab.hover(row) }
+    field = tab.bounding_box(css("#field"))
+    match way {
+      "press" => hand.tap(middle(tab, handle(number)))
+      "key" => press_all(tab, "{number} left")
+      "outline" => hand.tap(middle(tab, row))
+      else => {
+        tab.press("h")
+        number = puzzles[inning].answer[0].0
+      }
+    }
+
+    wait(100ms)
+    after = tab.bounding_box(css("#field"))
+    expect picked(tab) == number and tab.is_focused("The field")
+
+    // A field that was out of view is brought back, so that she can be seen.
+    was_in_view = field.y + field.height > 0.0
+    expect if was_in_view { after == field } else { after.y > -1.0 }
+    tab.press("escape")
+  }
+}
+
+test "in any window, a drag gives the command that the hand traced, even if the page moves" {
+  set_time_limit(300s)
+  seed = each(0..windows.size)
+  (width, height) = windows[seed]
+  var rng = random.new(seed)
+  hand = open_window(width, height, seed % 2 == 0)
+  tab = hand.tab
+  tab.set_reduced_motion(true)
+  inning = rng.below(puzzles.size)
+  game = puzzles[inning].start()
+  tab.click("Inning {inning + 1}, not caught yet")
+  var drags = 0
+  while drags < 3 {
+    number = scroll_to_someone(hand, height, edit rng)
+    options = march.options(game.band, number - 1)
+    if number - 1 == game.tuba or options.is_empty() { continue }
+    command = options[rng.below(options.size)].0
+    (start, size) = (middle(tab, handle(number)), tab.bounding_box(handle(number)).width)
+    (way, reach) = (command.direction, F64(command.steps) * size)
+    end = start.plus(F64(way.across) * reach, F64(way.downward) * reach)
+    if not (0.0 < end.x < F64(width) and 0.0 < end.y < F64(height)) { continue }
+
+    hand.press(start)
+    if drags == 2 and not hand.is_finger {
+      tab.scroll_by(css("#field"), 0.0, if scrolled(tab) > 100.0 { -100.0 } else { 100.0 })
+    }
+
+    hand.slide(end)
+    hand.lift()
+    expect tab.texts(css(".given")) == [describe_command(command)]
+    tab.press("u")
+    drags += 1
+  }
 }
