@@ -1,4 +1,5 @@
 // The strip under the field, which says what's happening and what to do next.
+import browser
 import ./commentary { describe_march, describe_selection, no_worker_words }
 import ./scores
 import ./session
@@ -28,17 +29,20 @@ view NextStep() {
   match session.outcome {
     :caught => {
       next = session.next_inning else return
-      <button class="primary" autofocus on.click={session.go_to(next)}>"Next inning"</button>
+      <Onward on.click={session.go_to(next)}>"Next inning"</Onward>
     }
-    :dropped => <button class="primary" autofocus on.click={session.start_over()}>
-      "Try again"
-    </button>
+    :dropped => <Onward on.click={session.start_over()}>"Try again"</Onward>
     :in_play => {
       // A pointer that left its square to reach this button would take the button with it.
       if session.preview is none or session.glance is not none { return }
       <button class="primary" on.click={session.confirm()}>"March!"</button>
     }
   }
+}
+
+// It takes the focus as it appears. With `autofocus`, it would scroll the field away too.
+view Onward(children: view(), ...button) {
+  <button class="primary" on.mount={element.focus(prevent_scroll: true)} ...>children()</button>
 }
 
 view Praise() {

@@ -24,7 +24,7 @@ pub view Controls() {
 view Handle(musician: Size) {
   fn take_hold(event: PointerEvent) {
     if event.button != 0 { return }
-    session.take_hold(musician, Grip { pointer: event.id, x: event.x, y: event.y })
+    session.take_hold(musician, Grip { pointer: event.id, x: event.client_x, y: event.client_y })
   }
 
   fn is_held_by(event: PointerEvent) -> Bool {
@@ -35,7 +35,8 @@ view Handle(musician: Size) {
   fn drag(event: PointerEvent) {
     start = session.grip else return
     if not is_held_by(event) { return }
-    (across, downward) = ((event.x - start.x) / event.width, (event.y - start.y) / event.height)
+    across = (event.client_x - start.x) / event.width
+    downward = (event.client_y - start.y) / event.height
     session.glance_at(aiming.pulled(session.offered, across, downward))
   }
 

@@ -1,5 +1,6 @@
 // The keyboard, while the editor is open.
 import widgets/shortcuts { Command }
+import ./focus
 import ./grid { Direction }
 import ./layout { Layout }
 import ./tool { Tool }
@@ -64,11 +65,11 @@ fn run(shortcut: Shortcut, layout: Layout) {
   match shortcut {
     :choose(tool) => {
       workshop.choose(tool)
-      Window.focus("field")
+      focus.to_field()
     }
     :find(musician) => {
       workshop.point_at(layout.band.squares[musician])
-      Window.focus("field")
+      focus.to_field()
     }
     :step(way) => if workshop.cursor.next(way) is some(square) { workshop.point_at(square) }
     :use_tool => workshop.press(workshop.cursor)

@@ -1,6 +1,7 @@
 // The keyboard.
 import widgets/shortcuts { Command }
 import ./aiming
+import ./focus
 import ./grid { Direction }
 import ./session
 
@@ -38,11 +39,11 @@ pub fn press(event: KeyEvent) {
   match shortcut {
     :pick(musician) => {
       session.select(musician)
-      if session.selected is not none { Window.focus("field") }
+      if session.selected is not none { focus.to_field() }
     }
     :aim(direction) => {
       session.aim_at(aiming.nudged(session.offered, session.previewed, direction))
-      Window.focus("field")
+      focus.to_field()
     }
     :let_go => session.deselect()
     :undo => session.undo_command()

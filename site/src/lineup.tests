@@ -39,3 +39,17 @@ test "the outline keeps the arrows and the letters for itself" {
   for key in ["down", "right", "up", "left", "r", "u"] { tab.press_in(css("[role=tree]"), key) }
   expect status(tab) == before and tab.count(css(".given")) == 1
 }
+
+test "the outline marks whoever is picked, and unfolds just the branches that hide her" {
+  tab = open_tab("/")
+  for keys in ["down left", "down left"] {
+    for key in keys.words() { tab.press_in(css("[role=tree]"), key) }
+  }
+
+  expect at_level(tab, 3) == []
+  tab.press_in("The field", "5")
+  expect at_level(tab, 3) == ["No. 5"]
+  expect tab.texts(css("[aria-selected=true] .uniform")) == ["No. 5"]
+  tab.press("escape")
+  expect tab.count(css("[aria-selected=true]")) == 0
+}

@@ -6,7 +6,7 @@ import ./game { Game, is_one_command_on }
 import ./march { Beat, Command }
 import ./one_outcome { are_alike, marches_end_alike }
 
-// The pointer that's holding the selected musician, and where it took hold.
+// The pointer that's holding the selected musician, and where in the window it took hold.
 pub data Grip { pointer: Int, x: F64, y: F64 }
 
 pub type Play {

@@ -1,6 +1,7 @@
 // The game that's being played, and the command that the player is thinking about.
 import worker
 import ./challenge { Challenge }
+import ./focus
 import ./forecast { Forecast }
 import ./game { Game, Outcome }
 import ./hint
@@ -107,7 +108,7 @@ action search_for_hint(position: Game, solution: List<Command>) {
 fn suggest(command: Command) {
   select(command.musician)
   aim_at(command)
-  Window.focus("field")
+  focus.to_field()
 }
 
 pub fn undo_command() {

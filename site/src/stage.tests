@@ -53,7 +53,7 @@ test "on a phone, neither a number key nor a hint scrolls the page" {
   wait(1s)
   expect picked(tab) == 3 and scrolled(tab) == 0.0
   tab.press("escape")
-  tab.tap("Hint")
+  tab.press("h")
   wait(1s)
   expect status(tab) == "No. 3 marches right 3. That's a catch!" and scrolled(tab) == 0.0
 }
