@@ -1,5 +1,7 @@
 import test_tabs { BrowserTab, css, open_blank_tab, open_tab }
-import ./screen { drawn_places, handle, order, status, watch }
+import ./screen {
+  drawn_links, drawn_places, handle, middle, open_window, order, picked, select, status, watch,
+}
 
 with test_tabs
 
@@ -109,4 +111,22 @@ test "a double click on a square gives one command" {
   tab.double_click("No. 3, right 1")
   watch(tab)
   expect tab.texts(css(".given")) == ["No. 3, right 1"]
+}
+
+test "a click on a bandmate's number picks her, and one on the diamond beside it is a command" {
+  hand = open_window(1280, 800, false)
+  tab = hand.tab
+  tab.click("Inning 2, not caught yet")
+  number = css("#figure-3 .uniform")
+  for down in [-0.4, 0.0, 0.4] {
+    select(tab, 2)
+    hand.tap(middle(tab, number).plus(0.0, down * tab.bounding_box(number).height))
+    expect picked(tab) == 3 and tab.is_visible("3 commands left")
+  }
+
+  select(tab, 2)
+  hand.tap(middle(tab, css("[aria-label='No. 2, right 4'] .bump")))
+  watch(tab)
+  expect tab.texts(css(".given")) == ["No. 2, right 4"]
+  expect drawn_places(tab)[1] == (5, 3) and drawn_links(tab).starts_with("2>3 ")
 }
