@@ -1,4 +1,7 @@
 import test_tabs { BrowserTab, css, open_blank_tab, open_tab }
+import ./commentary { describe_march }
+import ./innings { puzzles }
+import ./march
 import ./screen {
   drawn_links, drawn_places, handle, middle, open_window, order, picked, select, status, watch,
 }
@@ -129,4 +132,47 @@ test "a click on a bandmate's number picks her, and one on the diamond beside it
   watch(tab)
   expect tab.texts(css(".given")) == ["No. 2, right 4"]
   expect drawn_places(tab)[1] == (5, 3) and drawn_links(tab).starts_with("2>3 ")
+}
+
+test "whoever is picked, nothing that gives a command covers anyone's face or number" {
+  set_time_limit(120s)
+  (width, height) = each((1280, 800), (320, 568))
+  tab = open_window(width, height, false).tab
+  for inning in 1..=puzzles.size {
+    tab.click(css("nav [aria-label^='Inning {inning},']"))
+    features = tab.bounding_boxes(css(".figure .uniform, .figure [class^=skin]"))
+    for number in 1..=tab.count(css(".handle")) {
+      tab.press("{number}")
+      if tab.count(css(".target")) == 0 { continue }
+      for target in tab.bounding_boxes(css(".target")) {
+        expect not features.any(feature => feature.overlaps(target))
+      }
+    }
+  }
+}
+
+// Inning 2 has diamonds on bandmates' squares, and inning 6 has dots on followers'.
+test "on a phone, a finger can pick any bandmate by her number, and use the mark on her square" {
+  set_time_limit(300s)
+  inning = each(2, 6)
+  hand = open_window(390, 844, true)
+  tab = hand.tab
+  tab.click("Inning {inning}, not caught yet")
+  game = puzzles[inning - 1].start()
+  for musician in 0..game.band.size() {
+    if musician == game.tuba { continue }
+    for (command, _) in march.options(game.band, musician) {
+      offset =
+        (command.direction.across * command.steps, command.direction.downward * command.steps)
+      from = game.band.squares[musician]
+      bandmate =
+        game.band.squares.find_where(square => square.offset_from(from) == offset) else continue
+      target = "[aria-label='{describe_command(command)}']"
+      tab.press("{musician + 1}")
+      hand.tap(middle(tab, css("{target} :is(.dot, .bump)")))
+      expect status(tab) == describe_march(Forecast(game.band, command), game.tuba)
+      hand.tap(middle(tab, css("#figure-{bandmate + 1} .uniform")))
+      expect picked(tab) == bandmate + 1 and tab.count(css(".given")) == 0
+    }
+  }
 }
