@@ -12,7 +12,7 @@ It's a web page of HTML and SVG, written in Stet. Stet's pages are experimental,
 ## How to play
 Each arrow points from a musician to her guide. Drag a musician in a straight line, or pick her and then a dot. Chalk marks show what a command will do before you give it. End a command with the tuba on the gold ring to make the catch.
 
-In any window, a press picks the musician that it lands on, and a drag gives the command that the hand traced. Picking someone, aiming, a hint and the end of a game don't scroll the page while any of the field is in view.
+In any window, a press picks the musician that it lands on, and a drag gives the command that the hand traced. A dot or a diamond on a bandmate's square sits in the corner by her feet, so her face and her number still pick her. Picking someone, aiming, a hint and the end of a game don't scroll the page while any of the field is in view.
 
 On a keyboard, a number picks a musician, the arrows aim and Enter marches. U undoes, R restarts and H gives a hint. Your best scores, your own puzzles and the choice of sound are kept in the browser, but a half-played inning isn't.
 
@@ -117,7 +117,7 @@ In the browser's storage, if the page runs as Stet's experimental model says (ap
 - That each inning can be won at par, and by a search that tries every command, not in less. Every catch at par in inning 3 gives the tuba another guide.
 - Hints. After every first command in every inning, they lead to a catch unless that search finds none.
 - That the mouse, touch and keyboard controls call the proved functions, through session.stet and workshop.stet.
-- That the field stays still, and that a drag gives what was traced. stage.tests tries windows of each layout, scrolled by chance.
+- That the field stays still, and that a drag gives what was traced. stage.tests tries windows of each layout, scrolled by chance. controls.tests checks, in each inning, that no dot or diamond covers a face or a number.
 - The editor's other edits, and Undo after any edit but Follow nearest. change.tests compares random changes with a plain model of the rules.
 - That a search says that it's thinking, that a late hint is dropped, and that the par on show is looked up for the layout on show.
 - My puzzles, in one tab and in two, when a new puzzle joins it, and what opening a link does and doesn't save.

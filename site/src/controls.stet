@@ -74,8 +74,9 @@ view Target(choice: Forecast) {
   (band, command) = (choice.before, choice.command)
   at = destination(middle_of(band.squares[command.musician]), command)
 
-  // On a bandmate's square it keeps to her feet, so that she can still be selected.
+  // On a bandmate's square it keeps to a corner by her feet, clear of her face and her number.
   is_shared = band.squares.any(other => middle_of(other) == at)
+  place = if is_shared { at.plus(-36.0, 34.0) } else { at }
 
   // allow(a11y): the keyboard aims with the arrows, in keys.stet.
   <g
@@ -83,7 +84,7 @@ view Target(choice: Forecast) {
     class.faint={session.previewed is not none and session.previewed != command}
     role="button"
     aria-label={describe_command(command)}
-    transform="translate({at.x} {if is_shared { at.y + 36.0 } else { at.y }})"
+    transform="translate({place.x} {place.y})"
     // A pointerenter won't do, since it also comes when a dot appears under a mouse that's at rest.
     on.pointermove={if not event.touch { session.glance_at(choice.command) }}
     on.pointerleave={if session.glance == choice.command { session.glance_at(none) }}
@@ -96,7 +97,7 @@ view Target(choice: Forecast) {
     }
   >
     if is_shared {
-      <rect x="-50" y="-24" width="100" height="44"/>
+      <rect x="-22" y="-26" width="44" height="52"/>
     } else if not (0.0 < at.x < field_width and 0.0 < at.y < field_height) {
       <circle class="wall" r="26"/>
     } else {
