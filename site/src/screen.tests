@@ -161,6 +161,10 @@ pub fn listed(tab: BrowserTab) -> List<Text> {
   tab.texts(css(".library tbody tr")).map(row => row.cut_text(" Play Edit").0)
 }
 
+pub fn all_saved(tab: BrowserTab) -> List<(Text, Text?)> {
+  tab.stored_keys(:local).map(key => (key, tab.stored(:local, key)))
+}
+
 // All that's drawn of a layout.
 pub data Drawn {
   places: List<(Int, Int)>,

@@ -5,7 +5,7 @@ import ./helpers { at, forged }
 import ./innings { puzzles }
 import ./layout { Chart, Layout }
 import ./packing { pack }
-import ./screen { drawn, let_think, listed, make_case_one, medals, order, par, press_all, use_tool }
+import ./screen { all_saved, drawn, let_think, listed, make_case_one, medals, order, par, press_all, use_tool }
 
 with test_tabs
 
@@ -18,10 +18,6 @@ fn path_for(title: Str) -> Text { "/#puzzle={pack(Design { title, layout: case_o
 fn title_on_show(tab: BrowserTab) -> Text {
   let_think(tab)
   tab.texts(css(".briefing h2")).join("")
-}
-
-fn all_saved(tab: BrowserTab) -> List<(Text, Text?)> {
-  tab.stored_keys(:local).map(key => (key, tab.stored(:local, key)))
 }
 
 test "Share shows the link and copies it, from the editor, the game and the list" {
