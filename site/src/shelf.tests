@@ -1,10 +1,12 @@
 // A tab doesn't see what another has saved in the last few milliseconds, and the later write to a
 // key stands. Here each such tab has a browser to itself, and their writes are merged afterward.
+import codec
+import random
 import test_tabs { BrowserTab, open_blank_tab }
 import ./change { changed }
 import ./helpers { at }
 import ./innings { puzzles }
-import ./screen { all_saved, let_think, listed }
+import ./screen { all_saved, let_think, listed, make_case_one }
 
 with test_tabs
 
@@ -44,4 +46,81 @@ test "five links that open at the same moment are all kept" {
 
   expect listed(open_alone("later", merged([], tabs), "/"))
     == ["Ring 3 Par 1", "Ring 4 Par 1", "Ring 5 Par 1", "Ring 6 Par 1", "Ring 7 Par 1"]
+}
+
+// Alley, Bunt and Curve, as the page saved them when it kept one list. Bunt was caught at par.
+fn saved_in_one_list() -> List<(Text, Text?)> {
+  band = `"squares":[[5,3],[3,2],[3,4],[1,1],[1,5]],"guides":[null,0,0,1,2]`
+  rest = `"field":{"fences":[],"mascots":[]},"tuba":4`
+  entries = [("Bunt", 3), ("Alley", 4), ("Curve", 7)].map(((title, column)) => {
+    parcel = "\{\"title\":\"{title}\",\"chart\":\{{band},{rest},\"mark\":[{column},5]}}"
+    "\"id-{title}\":\"{codec.base64_url(parcel)}\""
+  })
+
+  [
+    ("my-puzzles", "\{\"packed\":\{{entries.join(",")}}}"),
+    ("made-scores", "\{\"fewest\":[[\{{band},{rest},\"mark\":[3,5]},1]]}"),
+  ]
+}
+
+fn rename(tab: BrowserTab, title: Str, new_title: Str) {
+  tab.click("My puzzles")
+  tab.click("Edit {title}")
+  tab.type("Title", new_title)
+}
+
+fn delete(tab: BrowserTab, title: Str) {
+  _ = listed(tab)
+  tab.click("Delete {title}")
+  tab.click("Delete")
+}
+
+test "puzzles that were saved in one list still open, and one that's deleted stays gone" {
+  tab = open_alone("tab", saved_in_one_list(), "/#edit=id-Alley")
+  expect tab.value("Title") == "Alley"
+  expect listed(tab) == ["Alley Par 1", "Bunt Par 1★", "Curve Par 2"]
+  if each(false, true) {
+    tab.click("Close")
+    rename(tab, "Alley", "Alley")
+  }
+
+  delete(tab, "Alley")
+  tab.reload()
+  expect listed(tab) == ["Bunt Par 1★", "Curve Par 2"]
+}
+
+type Save = link | title | play | share | rename_old | rename_new | delete_old | delete_new
+
+test "whatever tabs save at the same moment, and whichever is last, each one's work stands" {
+  set_time_limit(300s)
+  first = open_alone("first", saved_in_one_list(), "/")
+  make_case_one(first, "Dinger")
+  make_case_one(first, "Error")
+  before = all_saved(first)
+  var saves: List<Save> = Save.all, rng = random.new(each(1, 2)), tabs = List<BrowserTab>()
+  rng.shuffle(edit saves)
+  for save in saves {
+    tab = open_alone(save.name, before, "/")
+    match save {
+      :link => tab.visit("/#puzzle={packed_with_ring("Linked", 6)}")
+      :title => make_case_one(tab, "Made")
+      :play | :share => {
+        tab.click("Make a puzzle")
+        let_think(tab)
+        tab.click(if save == :play { "Play" } else { "Share" })
+      }
+      :rename_old => rename(tab, "Bunt", "Bunted")
+      :rename_new => rename(tab, "Dinger", "Dinged")
+      :delete_old => delete(tab, "Alley")
+      :delete_new => delete(tab, "Error")
+    }
+
+    let_think(tab)
+    tabs.push(tab)
+  }
+
+  expect listed(open_alone("later", merged(before, tabs), "/")) == [
+    "Bunted Par 1★", "Curve Par 2", "Dinged Par 2", "Linked Par 1", "Made Par 2", "Untitled Par 1",
+    "Untitled Par 1",
+  ]
 }
