@@ -50,13 +50,14 @@ From the tickets:
 - Par is worked out after each change, up to four commands. Only a puzzle with a par can be played or shared, and it plays as an inning does.
 - A search, for par or for a hint, never freezes the page. It says that it's thinking, and its result is dropped if the position has changed.
 - "My puzzles" keeps them, finished or not. A new puzzle joins it only once its field or title is changed, or it's played or shared.
+- Saving one puzzle never loses another, whatever other tabs are saving. A layout whose link opens in two tabs at the same moment may be listed twice.
 - A best score belongs to the exact layout, which is everything but the title, and never affects the twelve innings.
 - A link holds the whole puzzle. Opening it works out its par afresh, starts it, and adds it to My puzzles unless that layout is there already. One that can't be read, breaks a rule or has no par gets a message and the usual innings, and changes nothing that's saved.
 
 Where the tickets are silent, this page decides:
 - In Follow nearest, as in a game, they choose once each, in uniform order, and pass over their own followers, so guides never circle. A follower who chooses later may leave, so a second press can change more guides. Holding the key down is one press.
 - An edit that's refused or changes nothing doesn't add a new puzzle to My puzzles, and undoing every change doesn't take one out. It's shared as soon as Share shows its link.
-- Every change is saved at once. The list is in order of title, and a blank title shows as "Untitled". A title's characters are Unicode code points, so some emoji count as several.
+- Every change is saved at once. If the browser won't take it, the page says so, and tries again with the next save. The list is in order of title and then of age, and a blank title shows as "Untitled". A title's characters are Unicode code points, so some emoji count as several.
 - The address names the puzzle that's being edited or played, so a reload comes back to it. If it isn't in My puzzles, a reload of the editor goes back to the innings. Undo outlasts a game of that puzzle, but not a reload, or a change to it in another tab, which the editor takes up.
 - Par is never saved. My puzzles works it out again after a reload.
 - A best score outlasts its puzzle, and comes back with the same layout.
@@ -121,6 +122,7 @@ In the browser's storage, if the page runs as Stet's experimental model says (ap
 - The editor's other edits, and Undo after any edit but Follow nearest. change.tests compares random changes with a plain model of the rules.
 - That a search says that it's thinking, that a late hint is dropped, and that the par on show is looked up for the layout on show.
 - My puzzles, in one tab and in two, when a new puzzle joins it, and what opening a link does and doesn't save.
+- That tabs which save at the same moment lose nothing, and that puzzles from earlier versions still open. shelf.tests merges the writes of tabs that can't see each other's.
 - That every catch does get scored, that scores.stet saves and reads back just what scoring gives, the medals, and that no two innings share a title.
 - All that the page draws and says, including a preview's chalk marks and its list of who is blocked.
 
@@ -143,4 +145,6 @@ It's all in site/src.
 
 To add an inning, sketch it in innings.stet with its answer. The tests check the answer and the par. A hint searches as many commands ahead as the par, so time it before you add a par above 4. The slowest searches that were tried, for nine musicians and no catch in four, take about two seconds in Chromium.
 
-The page uses Stet's look, icons, dialog, shortcuts, tooltips, tree_view, data_table and, in the editor, undo. It leaves out undo in a game, since a claim can't read the steps that it keeps; tree_view's movable, since it also reorders siblings and gives no reason for a move that it won't make; tabs, since the tools have no panels; toasts, since its messages belong with the field and have to stay until they're read; and sortable, since a drag here is a move on a grid and not a change of order.
+The page uses Stet's look, icons, dialog, shortcuts, tooltips, tree_view, data_table, toasts for a save that fails and, in the editor, undo. It leaves out undo in a game, since a claim can't read the steps that it keeps; tree_view's movable, since it also reorders siblings and gives no reason for a move that it won't make; tabs, since the tools have no panels; toasts for its other messages, since they belong with the field and have to stay until they're read; and sortable, since a drag here is a move on a grid and not a change of order.
+
+Each made puzzle has its own key in local storage, and the one list that earlier versions kept is still read. `storage.records` was left out, since it loads and saves a moment late, and an address has to find its puzzle as the page opens.

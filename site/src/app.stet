@@ -1,5 +1,6 @@
 // Catch It in the Tuba. This file lays out the page.
 import widgets/dialog
+import widgets/toasts { ToastList }
 import ./address
 import ./caption { Caption }
 import ./dugout { Briefing, Commands }
@@ -64,6 +65,7 @@ view Page() {
         <Lineup/>
       }
     </div>
+    <ToastList role={if shelf.is_warning { "alert" } else { "region" }}/>
   </main>
 }
 

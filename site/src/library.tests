@@ -1,12 +1,13 @@
 import json
-import test_tabs { css, open_tab, role }
+import test_tabs { css, open_tab, role, wait }
 import ./design { Design }
 import ./helpers { forged }
 import ./innings { puzzles }
 import ./layout { Chart }
 import ./packing { pack }
 import ./screen {
-  drawn, let_think, listed, make_case_one, make_from, order, par, press_all, status, use_tool,
+  all_saved, drawn, let_think, listed, make_case_one, make_from, order, par, press_all, status,
+  use_tool,
 }
 
 with test_tabs
@@ -96,14 +97,14 @@ test "edits that are refused or change nothing save nothing, and a reload shows 
   tab = open_tab("/")
   make_case_one(tab, "Kept")
   tab.click("Follow nearest")
-  saved = tab.stored(:local, "my-puzzles")
+  saved = all_saved(tab)
   tab.click("Make a puzzle")
   press_all(tab, "u a")
   use_tool(tab, "Ring", [(8, 6), (2, 6)])
   use_tool(tab, "Guide", [(2, 6), (4, 5)])
   tab.paste("Title", "x".repeat(41))
   expect status(tab) == "Not allowed. A title has 40 characters at most."
-  expect tab.stored(:local, "my-puzzles") == saved
+  expect all_saved(tab) == saved
   tab.reload()
   expect tab.is_visible("Inning 1 · Par 1") and not tab.is_visible(role(:alert))
   expect listed(tab) == ["Kept Par 2"]
@@ -169,6 +170,32 @@ test "with no room to save, the page says so, and the work can still be played" 
   tab.click("Play")
   tab.click("Edit")
   expect drawn(tab).ring == (7, 5)
+}
+
+test "work that there was no room for outlasts another tab's save, and goes with the next one" {
+  (tab, other) = (open_tab("/"), open_tab("/"))
+  tab.set_storage_full(true)
+  make_case_one(tab, "Homeless")
+  expect tab.count(css("button", text: "OK")) == 1
+  tab.set_storage_full(false)
+  make_case_one(other, "Lucky")
+  expect listed(tab) == ["Homeless Par 2", "Lucky Par 2"] and listed(other) == ["Lucky Par 2"]
+  tab.click("Delete Lucky")
+  tab.click("Delete")
+  wait(1s)
+  expect listed(other) == ["Homeless Par 2"] and not tab.is_visible("OK")
+}
+
+test "puzzles with the same title are listed in the order that they were made" {
+  tab = open_tab("/")
+  for column in [8, 3, 8, 8, 3] {
+    make_from(tab, 1)
+    use_tool(tab, "Ring", [(column, 6)])
+    wait(1s)
+  }
+
+  tab.reload()
+  expect listed(tab).map(row => row.replace("Untitled Par ", "")) == ["2", "1", "2", "2", "1"]
 }
 
 test "the last of hundreds of puzzles can be scrolled to and played" {

@@ -5,7 +5,9 @@ import ./helpers { at, forged }
 import ./innings { puzzles }
 import ./layout { Chart, Layout }
 import ./packing { pack }
-import ./screen { all_saved, drawn, let_think, listed, make_case_one, medals, order, par, press_all, use_tool }
+import ./screen {
+  all_saved, drawn, let_think, listed, make_case_one, medals, order, par, press_all, use_tool,
+}
 
 with test_tabs
 

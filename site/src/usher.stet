@@ -1,5 +1,4 @@
 // Takes the player between the innings, the editor and made puzzles.
-import page
 import widgets/dialog
 import ./challenge { Made }
 import ./design { Design }
@@ -14,7 +13,7 @@ pub fn go_to_inning(inning: Size) {
 
 pub fn make_puzzle() {
   layout = workshop.draft?.design.layout else session.challenge.layout()
-  open_editor(page.uuid(), Design { title: "", layout })
+  open_editor(shelf.new_id(), Design { title: "", layout })
 }
 
 // Edits the puzzle that's kept under this id. If there's none, `design` is kept there first.
