@@ -13,6 +13,8 @@ with test_tabs
 
 const odd_title = "Tom & Zoë's <b>#1</b> 100%?"
 
+const not_kept_words = "That address is for editing a puzzle that isn't kept in this browser. Its Share button gives a link that anyone can play."
+
 fn case_one() -> Layout { changed(puzzles[0].layout(), :move_ring(at(8, 6))) }
 
 fn path_for(title: Str) -> Text { "/#puzzle={pack(Design { title, layout: case_one() })}" }
@@ -113,6 +115,17 @@ test "a bad link gets a message and the usual innings, and changes nothing that'
 
   tab.click("Dismiss")
   expect not tab.is_visible(role(:alert)) and listed(tab) == ["Mine Par 2"]
+}
+
+test "the editor's address, in another browser, points to Share and saves nothing" {
+  maker = open_tab("/")
+  maker.click("Make a puzzle")
+  use_tool(maker, "Fence", [(1, 1)])
+  friend = open_tab(maker.address(), browser: "friend")
+  expect friend.texts(role(:alert)) == [not_kept_words]
+  expect friend.is_visible("Inning 1 · Par 1") and listed(friend) == [] and all_saved(friend) == []
+  again = open_tab(maker.address())
+  expect again.is_visible("The field, to edit") and drawn(again).fences == 1
 }
 
 test "a player who moves on while a link is being checked isn't pulled back" {
