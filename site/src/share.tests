@@ -128,6 +128,38 @@ test "the editor's address, in another browser, points to Share and saves nothin
   expect again.is_visible("The field, to edit") and drawn(again).fences == 1
 }
 
+test "no address that the page gives is called cut short, whatever has become of its puzzle" {
+  set_time_limit(120s)
+  maker = open_tab("/")
+  var addresses: List<Text> = [maker.address()]
+  for step in ["Make a puzzle", "Share", "Close", "Play", "Edit", "Done"] {
+    let_think(maker)
+    maker.click(step)
+    if not addresses.has(maker.address()) { addresses.push(maker.address()) }
+  }
+
+  expect addresses.size == 3
+  fate = each("elsewhere", "deleted", "damaged")
+  if fate == "deleted" {
+    maker.click("My puzzles")
+    maker.click("Delete Untitled")
+    maker.click("Delete")
+  } else if fate == "damaged" {
+    for key in maker.stored_keys(:local) { maker.store(:local, key, "?") }
+  }
+
+  for address in addresses {
+    tab = open_tab(address, browser: if fate == "elsewhere" { "friend" } else { "tab" })
+    let_think(tab)
+    expect not tab.screen().contains("cut short")
+
+    // Either it opens what it names, or it says why not.
+    has_opened = address == "/" or not tab.has_text(css(".eyebrow"), "Inning")
+    expect has_opened != tab.is_visible(role(:alert))
+    expect tab.screen().contains("isn't kept") == (not has_opened and fate != "damaged")
+  }
+}
+
 test "a player who moves on while a link is being checked isn't pulled back" {
   tab = open_tab(path_for("Late"))
   expect tab.is_visible("Thinking about that link's puzzle…")
