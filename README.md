@@ -53,6 +53,7 @@ From the tickets:
 - Saving one puzzle never loses another, whatever other tabs are saving. A layout whose link opens in two tabs at the same moment may be listed twice.
 - A best score belongs to the exact layout, which is everything but the title, and never affects the twelve innings.
 - A link holds the whole puzzle. Opening it works out its par afresh, starts it, and adds it to My puzzles unless that layout is there already. One that can't be read, breaks a rule or has no par gets a message and the usual innings, and changes nothing that's saved.
+- The editor's address isn't a link. In a browser that doesn't keep its puzzle, it gets the usual innings and a message that points to Share, and saves nothing.
 
 Where the tickets are silent, this page decides:
 - In Follow nearest, as in a game, they choose once each, in uniform order, and pass over their own followers, so guides never circle. A follower who chooses later may leave, so a second press can change more guides. Holding the key down is one press.
@@ -64,7 +65,7 @@ Where the tickets are silent, this page decides:
 - A link to a layout that's there already plays under the link's title, and renames nothing. Edit opens the one that was there.
 - If the player gives a command or leaves the inning while a link is being checked, its puzzle is added but not started.
 - Picking a musician, or letting go, also calls off the search for a hint.
-- A saved puzzle that can't be read or breaks a rule is listed as damaged, and can only be deleted.
+- A saved puzzle that can't be read or breaks a rule is listed as damaged, and can only be deleted. Its editor's address says that it can't be read.
 
 ## What's proved
 These hold for every band and field. A march is also proved to finish without a crash, given enough stack and memory. The other rules say what's true if the code finishes.

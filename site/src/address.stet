@@ -20,7 +20,7 @@ pub live is_thinking = open.running
 pub var arrivals = 0
 
 live on_show: Href = if workshop.draft is some(draft) {
-  // A reload can't come back to a puzzle that isn't kept, and would take its id for a bad link.
+  // A reload can't come back to a puzzle that isn't kept.
   if shelf.ids.has(draft.id) { "/#edit={draft.id}" } else { "/" }
 } else if session.challenge is :made(made) {
   path_to(made)
@@ -52,13 +52,25 @@ action open(fragment: Text) {
 
   dismiss()
   @arrivals += 1
-  if fragment.strip_prefix("edit=") is some(id) and shelf.find(id) is some(design) {
+  to_edit = fragment.strip_prefix("edit=")
+  if to_edit is some(id) and shelf.find(id) is some(design) {
     return usher.edit_puzzle(id, design)
   }
 
   workshop.close()
   session.return_to_innings()
   if fragment.is_empty() { return }
+  if to_edit is some(id) {
+    @notice = if shelf.ids.has(id) {
+      "That address is for editing a saved puzzle that can't be read."
+    } else {
+      "That address is for editing a puzzle that isn't kept in this browser. "
+        + "In the editor, Share gives a link that anyone can play."
+    }
+
+    return
+  }
+
   design = unpack(fragment.strip_prefix("puzzle=") else "") catch damage {
     @notice = match damage {
       :unreadable => "That link can't be read. It may have been cut short."

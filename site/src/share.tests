@@ -13,7 +13,7 @@ with test_tabs
 
 const odd_title = "Tom & Zoë's <b>#1</b> 100%?"
 
-const not_kept_words = "That address is for editing a puzzle that isn't kept in this browser. Its Share button gives a link that anyone can play."
+const not_kept_words = "That address is for editing a puzzle that isn't kept in this browser. In the editor, Share gives a link that anyone can play."
 
 fn case_one() -> Layout { changed(puzzles[0].layout(), :move_ring(at(8, 6))) }
 
