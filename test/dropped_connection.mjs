@@ -1,0 +1,40 @@
+#!/usr/bin/env node
+// Searches whose workers can't load, which no page test can bring about.
+import assert from 'node:assert/strict'
+import { connection, inChromium, linkWithRing, newBrowser, openTab } from './support/browser.mjs'
+
+const noWorker = "The search couldn't start. Check your connection, and try again."
+
+// A tab at the innings that has no worker yet, in a browser that has these puzzles saved.
+async function withSaved(columns) {
+  const browser = await newBrowser()
+  connection.isUp = true
+  for (const column of columns) {
+    const link = await openTab(browser)
+    await link.visit(linkWithRing(column))
+    await link.until('the link has started', async () => (await link.texts('.par')).length > 0)
+  }
+
+  const tab = await openTab(browser)
+  await tab.visit('')
+  return tab
+}
+
+async function parsAfter(tab, control) {
+  assert(await tab.click(control))
+  await tab.letThink()
+  return await tab.texts('.par')
+}
+
+async function anotherSearchWorks() {
+  const tab = await withSaved([8])
+  connection.isUp = false
+  assert.deepEqual(await parsAfter(tab, 'Make a puzzle'), [noWorker])
+  connection.isUp = true
+  assert.deepEqual(await parsAfter(tab, 'My puzzles'), ['Par 2', noWorker])
+  assert.deepEqual(await parsAfter(tab, 'Close'), [noWorker])
+  await tab.click('Fence')
+  assert.deepEqual(await parsAfter(tab, 'Column 1, row 1'), ['Par 1'])
+}
+
+await inChromium(anotherSearchWorks)
