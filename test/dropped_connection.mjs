@@ -13,6 +13,7 @@ async function withSaved(columns) {
     const link = await openTab(browser)
     await link.visit(linkWithRing(column))
     await link.until('the link has started', async () => (await link.texts('.par')).length > 0)
+    await link.close()
   }
 
   const tab = await openTab(browser)
@@ -37,4 +38,40 @@ async function anotherSearchWorks() {
   assert.deepEqual(await parsAfter(tab, 'Column 1, row 1'), ['Par 1'])
 }
 
-await inChromium(anotherSearchWorks)
+// Each of these makes a search, for a par, a link or a hint.
+const searches = {
+  editor: tab => tab.click('Make a puzzle'),
+  list: tab => tab.click('My puzzles'),
+  link: tab => tab.visit(linkWithRing(3)),
+  async hint(tab) {
+    for (const control of ['Inning 2', 'No. 3,', 'No. 3, up 1', 'No. 3, up 1', 'Hint']) {
+      await tab.until(`${control} is pressed`, () => tab.click(control))
+    }
+  },
+}
+
+async function thinkingAlwaysEnds(first, second, [firstStarts, secondStarts]) {
+  const tab = await withSaved([8, 9])
+  for (const [search, starts] of [[first, firstStarts], [second, secondStarts]]) {
+    connection.isUp = starts
+    await tab.click('Close')
+    await searches[search](tab)
+    await tab.letThink()
+  }
+
+  await tab.close()
+}
+
+await inChromium(async () => {
+  for (const first in searches) {
+    for (const second in searches) {
+      if (first === second) continue
+      for (const starts of [[false, true], [true, false]]) {
+        console.log(`${first} and then ${second}, with the connection up: ${starts}`)
+        await thinkingAlwaysEnds(first, second, starts)
+      }
+    }
+  }
+
+  await anotherSearchWorks()
+})
