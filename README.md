@@ -6,6 +6,7 @@ It's a web page of HTML and SVG, written in Stet. Stet's pages are experimental,
 
     stet run --watch    # serves it at http://127.0.0.1:8080
     stet test           # runs the tests, which need Node 22.15 or later, and Chromium
+    stet test --scripts # runs those in test/ too, on the built site
     stet prove          # proves the rules
     stet release        # writes the site to site/dist
 
@@ -48,7 +49,7 @@ From the tickets:
 - No two musicians or obstacles share a square. The ring may lie under any musician but the tuba, and never under a fence or a mascot.
 - A title has up to 40 characters.
 - Par is worked out after each change, up to four commands. Only a puzzle with a par can be played or shared, and it plays as an inning does.
-- A search, for par or for a hint, never freezes the page. It says that it's thinking, and its result is dropped if the position has changed.
+- A search, for par or for a hint, never freezes the page. The page says that it's thinking only while one is under way or waiting its turn. Its result is dropped if the position has changed.
 - "My puzzles" keeps them, finished or not. A new puzzle joins it only once its field or title is changed, or it's played or shared.
 - Saving one puzzle never loses another, whatever other tabs are saving. A layout whose link opens in two tabs at the same moment may be listed twice.
 - A best score belongs to the exact layout, which is everything but the title, and never affects the twelve innings.
@@ -60,6 +61,7 @@ Where the tickets are silent, this page decides:
 - An edit that's refused or changes nothing doesn't add a new puzzle to My puzzles, and undoing every change doesn't take one out. It's shared as soon as Share shows its link.
 - Every change is saved at once. If the browser won't take it, the page says so, and tries again with the next save. The list is in order of title and then of age, and a blank title shows as "Untitled". A title's characters are Unicode code points, so some emoji count as several.
 - The address names the puzzle that's being edited or played, so a reload comes back to it. If it isn't in My puzzles, a reload of the editor goes back to the innings. Undo outlasts a game of that puzzle, but not a reload, or a change to it in another tab, which the editor takes up.
+- If the editor's search can't start, it says so, and tries again when the field changes.
 - Par is never saved. My puzzles works it out again after a reload.
 - A best score outlasts its puzzle, and comes back with the same layout.
 - A link to a layout that's there already plays under the link's title, and renames nothing. Edit opens the one that was there.
@@ -126,8 +128,9 @@ In the browser's storage, if the page runs as Stet's experimental model says (ap
 - That tabs which save at the same moment lose nothing, and that puzzles from earlier versions still open. shelf.tests merges the writes of tabs that can't see each other's.
 - That every catch does get scored, that scores.stet saves and reads back just what scoring gives, the medals, and that no two innings share a title.
 - All that the page draws and says, including a preview's chalk marks and its list of who is blocked.
+- That thinking always ends when a connection drops or comes back. Page tests have no real workers, so test/dropped_connection.mjs tries the built site.
 
-No test listens to the sound, or makes a search's worker fail to load. The tests run searches on the page's own thread, so real workers were only tried by hand.
+No test listens to the sound.
 
 ## The code
 It's all in site/src.

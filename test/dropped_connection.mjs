@@ -1,6 +1,7 @@
 #!/usr/bin/env node
 // Searches whose workers can't load, which no page test can bring about.
 import assert from 'node:assert/strict'
+import { isDeepStrictEqual } from 'node:util'
 import { connection, inChromium, linkWithRing, newBrowser, openTab } from './support/browser.mjs'
 
 const noWorker = "The search couldn't start. Check your connection, and try again."
@@ -21,21 +22,20 @@ async function withSaved(columns) {
   return tab
 }
 
-async function parsAfter(tab, control) {
+async function expectPars(tab, control, pars) {
   assert(await tab.click(control))
-  await tab.letThink()
-  return await tab.texts('.par')
+  await tab.until(`it shows ${pars}`, async () => isDeepStrictEqual(await tab.texts('.par'), pars))
 }
 
 async function anotherSearchWorks() {
   const tab = await withSaved([8])
   connection.isUp = false
-  assert.deepEqual(await parsAfter(tab, 'Make a puzzle'), [noWorker])
+  await expectPars(tab, 'Make a puzzle', [noWorker])
   connection.isUp = true
-  assert.deepEqual(await parsAfter(tab, 'My puzzles'), ['Par 2', noWorker])
-  assert.deepEqual(await parsAfter(tab, 'Close'), [noWorker])
+  await expectPars(tab, 'My puzzles', ['Par 2', noWorker])
+  await expectPars(tab, 'Close', [noWorker])
   await tab.click('Fence')
-  assert.deepEqual(await parsAfter(tab, 'Column 1, row 1'), ['Par 1'])
+  await expectPars(tab, 'Column 1, row 1', ['Par 1'])
 }
 
 // Each of these makes a search, for a par, a link or a hint.

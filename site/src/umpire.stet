@@ -7,7 +7,6 @@ import ./layout { Layout }
 import ./verdict { Verdict, Verdicts }
 
 var verdicts = Verdicts()
-var has_no_worker = false
 
 // It's none until a search of this layout has ended.
 pub fn verdict_on(layout: Layout) -> Verdict? { @verdicts.find(layout) }
@@ -20,13 +19,8 @@ pub fn playable(id: Str, design: Design) -> Made? {
 // Returns none if the search couldn't be started.
 pub fn judge(layout: Layout) -> Verdict? {
   if verdict_on(layout) is some(known) { return known }
-  @has_no_worker = false
   found = await worker.run(() => Verdict(layout))
-  match found {
-    some(verdict) => @verdicts.add(verdict)
-    none => @has_no_worker = true
-  }
-
+  if found is some(verdict) { @verdicts.add(verdict) }
   found
 }
 
@@ -47,7 +41,7 @@ pub view Par(layout: Layout) {
       } else {
         "No catch in four commands or fewer"
       }
-      none => if @has_no_worker { "{no_worker_words}" } else { "Thinking…" }
+      none => if search.running { "Thinking…" } else { "{no_worker_words}" }
     }
   </span>
 }
