@@ -125,7 +125,7 @@ In the browser's storage, if the page runs as Stet's experimental model says (ap
 - The editor's other edits, and Undo after any edit but Follow nearest. change.tests compares random changes with a plain model of the rules.
 - That a search says that it's thinking, that a late hint is dropped, and that the par on show is looked up for the layout on show.
 - My puzzles, in one tab and in two, when a new puzzle joins it, and what opening a link does and doesn't save.
-- That tabs which save at the same moment lose nothing, and that puzzles from earlier versions still open. shelf.tests merges the writes of tabs that can't see each other's.
+- That tabs which save at the same moment lose nothing, and that puzzles from earlier versions still open. shelf.tests merges the writes of tabs that can't see each other's, and test/links_at_once.mjs races real ones.
 - That every catch does get scored, that scores.stet saves and reads back just what scoring gives, the medals, and that no two innings share a title.
 - All that the page draws and says, including a preview's chalk marks and its list of who is blocked.
 - That thinking always ends when a connection drops or comes back. Page tests have no real workers, so test/dropped_connection.mjs tries the built site.
