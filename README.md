@@ -60,7 +60,7 @@ Where the tickets are silent, this page decides:
 - In Follow nearest, as in a game, they choose once each, in uniform order, and pass over their own followers, so guides never circle. A follower who chooses later may leave, so a second press can change more guides. Holding the key down is one press.
 - An edit that's refused or changes nothing doesn't add a new puzzle to My puzzles, and undoing every change doesn't take one out. It's shared as soon as Share shows its link.
 - Every change is saved at once. If the browser won't take it, the page says so, and tries again with the next save. The list is in order of title and then of age, and a blank title shows as "Untitled". A title's characters are Unicode code points, so some emoji count as several.
-- The address names the puzzle that's being edited or played, so a reload comes back to it. If it isn't in My puzzles, a reload of the editor goes back to the innings. Undo outlasts a game of that puzzle, but not a reload, or a change to it in another tab, which the editor takes up.
+- The address names the puzzle that's being edited or played, so a reload comes back to it. If it isn't in My puzzles, a reload of the editor goes back to the innings. Undo outlasts a game of that puzzle, but not a reload, another puzzle in the editor, or a change to it in another tab, which the editor takes up.
 - If the editor's search can't start, it says so, and tries again when the field changes.
 - Par is never saved. My puzzles works it out again after a reload.
 - A best score outlasts its puzzle, and comes back with the same layout.
@@ -68,6 +68,12 @@ Where the tickets are silent, this page decides:
 - If the player gives a command or leaves the inning while a link is being checked, its puzzle is added but not started.
 - Picking a musician, or letting go, also calls off the search for a hint.
 - A saved puzzle that can't be read or breaks a rule is listed as damaged, and can only be deleted. Its editor's address says that it can't be read.
+
+## Limits
+- Opening another puzzle in the editor ends the last one's Undo.
+- A tab that still has a deleted puzzle open can put it back.
+- If a link's search can't start, the link has to be opened again.
+- The slowest search that's been found takes five or six seconds.
 
 ## What's proved
 These hold for every band and field. A march is also proved to finish without a crash, given enough stack and memory. The other rules say what's true if the code finishes.
@@ -147,7 +153,7 @@ It's all in site/src.
 | The picture | stage, scenery, obstacles, formation, figure, arrow, ball, plan, controls, fanfare, worksite |
 | The rest of the page | app, masthead, scoreboard, dugout, caption, lineup, help, lobby, workbench, library, share |
 
-To add an inning, sketch it in innings.stet with its answer. The tests check the answer and the par. A hint searches as many commands ahead as the par, so time it before you add a par above 4. The slowest searches that were tried, for nine musicians and no catch in four, take about two seconds in Chromium.
+To add an inning, sketch it in innings.stet with its answer. The tests check the answer and the par. A hint searches as many commands ahead as the par, so time it before you add a par above 4.
 
 The page uses Stet's look, icons, dialog, shortcuts, tooltips, tree_view, data_table, toasts for a save that fails and, in the editor, undo. It leaves out undo in a game, since a claim can't read the steps that it keeps; tree_view's movable, since it also reorders siblings and gives no reason for a move that it won't make; tabs, since the tools have no panels; toasts for its other messages, since they belong with the field and have to stay until they're read; and sortable, since a drag here is a move on a grid and not a change of order.
 
