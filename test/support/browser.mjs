@@ -1,12 +1,13 @@
 // Serves the built site on the loopback address, and drives it in Chromium.
 import { spawn, spawnSync } from 'node:child_process'
+import { once } from 'node:events'
 import { mkdtempSync, readFile, rmSync, writeFileSync } from 'node:fs'
 import { createServer } from 'node:http'
 import { tmpdir } from 'node:os'
 import { extname, join } from 'node:path'
 import { setTimeout as sleep } from 'node:timers/promises'
 
-const { CHROME, CHROME_PATH, PORT, SITE, SKIP_FILE } = process.env
+const { CHROME, CHROME_PATH, SITE, SKIP_FILE } = process.env
 const program = [CHROME, CHROME_PATH, 'chromium', 'chromium-browser', 'google-chrome']
   .find(name => name && !spawnSync(name, ['--version']).error)
 if (!program) {
@@ -25,7 +26,8 @@ const server = createServer((request, response) => {
     const headers = { 'content-type': types[extname(path)] ?? 'text/css', 'cache-control': 'no-store' }
     response.writeHead(error ? 404 : 200, headers).end(body)
   })
-}).listen(PORT, '127.0.0.1')
+}).listen(0, '127.0.0.1')
+await once(server, 'listening')
 
 const profile = mkdtempSync(join(tmpdir(), 'tuba-'))
 const chromium = spawn(
@@ -90,7 +92,7 @@ export async function openTab(browser) {
     texts,
     until,
     async visit(fragment) {
-      await send('Page.navigate', { url: `http://127.0.0.1:${PORT}/#${fragment}` }, sessionId)
+      await send('Page.navigate', { url: `http://127.0.0.1:${server.address().port}/#${fragment}` }, sessionId)
       await until('the page shows', async () => (await texts('#field')).length > 0)
     },
     // Clicks the control whose name begins so, and gives false if there's none.
