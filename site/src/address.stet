@@ -53,9 +53,7 @@ action open(fragment: Text) {
   dismiss()
   @arrivals += 1
   to_edit = fragment.strip_prefix("edit=")
-  if to_edit is some(id) and shelf.find(id) is some(design) {
-    return usher.edit_puzzle(id, design)
-  }
+  if to_edit is some(id) and shelf.find(id) is some(design) { return usher.edit_puzzle(id, design) }
 
   workshop.close()
   session.return_to_innings()
