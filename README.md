@@ -73,7 +73,8 @@ Where the tickets are silent, this page decides:
 - Opening another puzzle in the editor ends the last one's Undo.
 - A tab that still has a deleted puzzle open can put it back.
 - If a link's search can't start, the link has to be opened again.
-- The slowest search that's been found takes five or six seconds.
+- How long the slowest search takes depends on the machine. The slowest that's been found has taken five or six seconds, and has also taken ten.
+- Two tabs that act within a few milliseconds of each other could lose a score, or bring back a puzzle that was deleted from the old list.
 
 ## What's proved
 These hold for every band and field. A march is also proved to finish without a crash, given enough stack and memory. The other rules say what's true if the code finishes.
