@@ -1,36 +1,36 @@
-import test_tabs { css, open_tab }
+import test_tabs { BrowserTab, css, open_tab }
 import ./screen { drawn_links, drawn_places, order, place_of, select, status }
 
 with test_tabs
 
-const opening_places: List<(Int, Int)> = [(5, 3), (3, 2), (3, 4), (1, 1), (1, 5)]
+const opening_places: List<(Int, Int)> = [(6, 4), (4, 3), (4, 5), (2, 2), (2, 6)]
 
 test "the first screen shows the band, its guides and the mark" {
   tab = open_tab("/")
   expect drawn_places(tab) == opening_places
   expect drawn_links(tab) == "2>1 3>1 4>2 5>3"
-  expect place_of(tab, "#mark") == (4, 5) and place_of(tab, ".plays-tuba") == (1, 5)
+  expect place_of(tab, "#mark") == (5, 6) and place_of(tab, ".plays-tuba") == (2, 6)
   expect tab.is_visible("Inning 1 · Par 1") and tab.is_visible("2 commands left")
   expect tab.is_disabled("Undo") and tab.is_disabled("Restart")
+}
+
+// Whether just one of these is drawn in the very middle of the square.
+fn is_drawn_at(tab: BrowserTab, selector: Str, column: Int, row: Int) -> Bool {
+  tab.count(css("{selector}[transform='translate({column * 100 - 50} {row * 100 - 50})']")) == 1
 }
 
 test "fences and mascots are drawn on their own squares" {
   tab = open_tab("/")
   tab.click("Inning 4, not caught yet")
   expect tab.count(css(".mascot")) == 2 and tab.count(css(".fence")) == 3
-  for (column, row) in [(2, 0), (5, 4)] {
-    expect tab.count(css(".mascot[transform='translate({column}50 {row * 100 + 50})']")) == 1
-  }
-
-  for column in 6..=8 {
-    expect tab.count(css(".fence[transform='translate({column}50 450)']")) == 1
-  }
+  for (column, row) in [(3, 1), (6, 5)] { expect is_drawn_at(tab, ".mascot", column, row) }
+  for column in 7..=9 { expect is_drawn_at(tab, ".fence", column, 5) }
 }
 
 test "a command moves one branch, and uses up a command" {
   tab = open_tab("/")
   order(tab, 2, "right 2")
-  expect drawn_places(tab) == [(5, 3), (5, 2), (3, 4), (3, 1), (1, 5)]
+  expect drawn_places(tab) == [(6, 4), (6, 3), (4, 5), (4, 2), (2, 6)]
   expect tab.texts(css(".given")) == ["No. 2, right 2"]
   expect tab.is_visible("1 command left") and tab.count(css(".stop")) == 1
 }
@@ -52,7 +52,7 @@ test "the ball drops when the commands run out, and Undo takes them back one at 
   order(tab, 3, "right 1")
   expect tab.count(css(".ball-dropped")) == 1 and tab.is_visible("0 commands left")
   tab.click("Undo")
-  expect drawn_places(tab)[4] == (2, 5) and tab.count(css(".ball-in_play")) == 1
+  expect drawn_places(tab)[4] == (3, 6) and tab.count(css(".ball-in_play")) == 1
   tab.click("Undo")
   expect drawn_places(tab) == opening_places and tab.is_disabled("Undo")
 }

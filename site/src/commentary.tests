@@ -1,5 +1,5 @@
-import ./grid { Direction, Square }
-import ./helpers { band_of, random_band }
+import ./grid { Direction }
+import ./helpers { at, band_of, random_band }
 import ./march { Steps }
 
 // No. 3 is the tuba.
@@ -30,7 +30,7 @@ test "a pile-up is summed up, and someone who is blocked twice counts once" {
 }
 
 test "the player is asked for a dot just when the musician has one" (seed: u32) {
-  game = Game(random_band(seed, 9), 8, Square { column: 0, row: 0 }, 1)
+  game = Game(random_band(seed, 9), 8, at(1, 1), 1)
   for musician in 0..8 {
     has_dots = not march.options(game.band, musician).is_empty()
     expect describe_selection(game, musician).contains("Pick a dot") == has_dots
@@ -40,7 +40,7 @@ test "the player is asked for a dot just when the musician has one" (seed: u32) 
 test "no caption gives the tuba's number, or calls the wall a fence" (seed: u32, number: u8) {
   band = random_band(seed, 6)
   tuba = Int(number) % band.size()
-  game = Game(band, tuba, Square { column: 0, row: 0 }, 1)
+  game = Game(band, tuba, at(1, 1), 1)
   for musician in 0..band.size() {
     var captions: List<Text> = [describe_selection(game, musician)]
     for (command, _) in march.options(band, musician) {

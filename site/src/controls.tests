@@ -27,7 +27,7 @@ test "dragging a musician previews her march, and letting go gives the command" 
   expect status(tab) == "No. 3 marches right 2." and tab.is_visible("2 commands left")
   tab.pointer_up()
   watch(tab)
-  expect drawn_places(tab) == [(5, 3), (3, 2), (5, 4), (1, 1), (3, 5)]
+  expect drawn_places(tab) == [(6, 4), (4, 3), (6, 5), (2, 2), (4, 6)]
 }
 
 test "a drag that comes back to where it began costs nothing" {
@@ -131,7 +131,7 @@ test "a click on a bandmate's number picks her, and one on the diamond beside it
   hand.tap(middle(tab, css("[aria-label='No. 2, right 4'] .bump")))
   watch(tab)
   expect tab.texts(css(".given")) == ["No. 2, right 4"]
-  expect drawn_places(tab)[1] == (5, 3) and drawn_links(tab).starts_with("2>3 ")
+  expect drawn_places(tab)[1] == (6, 4) and drawn_links(tab).starts_with("2>3 ")
 }
 
 test "whoever is picked, nothing that gives a command covers anyone's face or number" {

@@ -18,10 +18,10 @@ test "every change can be made with the keyboard alone" {
   press_all(tab, "n up enter f up enter m up enter up enter delete")
   press_all(tab, "g 2 enter 6 enter t 4 enter x 3 enter v 1 enter down enter")
   expect drawn(tab) == Drawn {
-    places: [(5, 4), (3, 2), (1, 1), (1, 5), (7, 4)],
+    places: [(6, 5), (4, 3), (2, 2), (2, 6), (8, 5)],
     links: "2>5 3>2 4>1 5>1",
-    tuba: (1, 1),
-    ring: (7, 5),
+    tuba: (2, 2),
+    ring: (8, 6),
     fences: 1,
     mascots: 1,
   }
@@ -35,7 +35,7 @@ test "every change can be made with the keyboard alone" {
 test "the cursor stops at the wall, and a key that's held down presses just once" {
   tab = open_editor()
   press_all(tab, "down down down 9 f")
-  expect place_of(tab, "#cursor") == (4, 6)
+  expect place_of(tab, "#cursor") == (5, 7)
   tab.key_down("enter")
   tab.key_repeat("enter")
   tab.key_up("enter")

@@ -1,11 +1,9 @@
 import ./grid { Direction }
-import ./helpers { band_of, places }
+import ./helpers { at, band_of, places }
 import ./march { Steps }
 
 // No. 3 is the tuba, and the ball comes down two squares below him.
-fn sample() -> Game {
-  Game(band_of("1 2 3", "3>2"), 2, Square { column: 2, row: 2 }, 2)
-}
+fn sample() -> Game { Game(band_of("1 2 3", "3>2"), 2, at(3, 3), 2) }
 
 fn order(edit game: Game, number: Int, direction: Direction, steps: Steps) -> Bool {
   game.give(Command { musician: number - 1, direction, steps }) is not none
@@ -31,7 +29,7 @@ test "marching through the mark isn't a catch, but the last command can make one
 test "nobody else can make the catch" {
   var game = sample()
   expect order(edit game, 2, :right, 1) and order(edit game, 2, :down, 2)
-  expect places(game.band)[1] == (2, 2) and game.outcome() == :dropped
+  expect places(game.band)[1] == (3, 3) and game.outcome() == :dropped
   expect not order(edit game, 2, :left, 1)
 }
 

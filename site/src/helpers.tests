@@ -1,3 +1,5 @@
+// What tests of the rules share. Every test counts a square as a player does: (column, row), from 1
+// at the top left.
 import codec
 import json
 import random
@@ -14,8 +16,11 @@ pub fn band_of(picture: Str, guides: Str = "") -> Band {
   sketch.read_band(picture, guides) else panic("the sketch breaks a rule")
 }
 
-// A square as the maker of a puzzle counts it, from 1 at the top left.
 pub fn at(column: Int, row: Int) -> Square { Square { column: column - 1, row: row - 1 } }
+
+pub fn all_squares() -> List<Square> {
+  List.filled_by(column_count * row_count, i => at(i % column_count + 1, i / column_count + 1))
+}
 
 // The band and its obstacles start in one patch, which may be anywhere on the field, or all of it.
 // In a small patch, collisions and ties are common.
@@ -45,7 +50,7 @@ pub fn forged(chart: Chart) -> Text {
 
 // Where everyone stands, as (column, row), in uniform order.
 pub fn places(band: Band) -> List<(Int, Int)> {
-  band.squares.map(square => (Int(square.column), Int(square.row)))
+  band.squares.map(square => (square.column + 1, square.row + 1))
 }
 
 // The guides, written as in a sketch.

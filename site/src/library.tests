@@ -36,11 +36,11 @@ test "My puzzles lists them by title, with par and medal, and survives a reload"
   expect listed(tab) == rows
   expect tab.is_disabled("Play Untitled") and tab.is_disabled("Share Untitled")
   tab.click("Play Walk-Off")
-  expect tab.is_visible("3 commands left") and drawn(tab).ring == (7, 5)
+  expect tab.is_visible("3 commands left") and drawn(tab).ring == (8, 6)
   expect not tab.is_visible(role(:dialog)) and tab.is_focused("The field")
   tab.click("My puzzles")
   tab.click("Edit Untitled")
-  expect drawn(tab).ring == (0, 0) and tab.is_focused("The field, to edit")
+  expect drawn(tab).ring == (1, 1) and tab.is_focused("The field, to edit")
 }
 
 test "after a reload, unfinished work is still in the editor" {
@@ -51,7 +51,7 @@ test "after a reload, unfinished work is still in the editor" {
   tab.click("Undo")
   work = drawn(tab)
   tab.reload()
-  expect drawn(tab) == work and work.ring == (0, 0) and tab.value("Title") == "Too Far"
+  expect drawn(tab) == work and work.ring == (1, 1) and tab.value("Title") == "Too Far"
   expect par(tab) == "No catch in four commands or fewer"
   tab.click("Done")
   tab.reload()
@@ -169,7 +169,7 @@ test "with no room to save, the page says so, and the work can still be played" 
   expect tab.is_visible(role(:alert)) and tab.value("Title") == "Homeless"
   tab.click("Play")
   tab.click("Edit")
-  expect drawn(tab).ring == (7, 5)
+  expect drawn(tab).ring == (8, 6)
 }
 
 test "work that there was no room for outlasts another tab's save, and goes with the next one" {

@@ -24,7 +24,7 @@ test "a march ends when the commanded musician is blocked, and she adopts a guid
   beats =
     march(band_of("1 2 . . #\n. . . . 3"), Command { musician: 1, direction: :right, steps: 6 })
   expect beats.size == 3
-  expect places(beats[2].band) == [(0, 0), (3, 0), (4, 1)]
+  expect places(beats[2].band) == [(1, 1), (4, 1), (5, 2)]
   expect links(beats[2].band) == "2>3 3>1"
 }
 

@@ -13,6 +13,7 @@ test "a puzzle unpacks as it was packed, whatever its title" (title: Title) {
   }
 }
 
+// A link's own text counts squares from 0.
 test "links that have been shared go on opening" {
   written = `{"title":"Old","chart":{"squares":[[0,0],[2,1],[4,4]],"guides":[null,2,0],`
     + `"field":{"fences":[[8,6]],"mascots":[[3,0]]},"tuba":1,"mark":[5,1]}}`

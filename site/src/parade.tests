@@ -6,9 +6,9 @@ with test_tabs
 test "the band marches a square at a time, and only then does the ball come down" {
   tab = open_tab("/")
   begin_order(tab, 3, "right 3")
-  expect drawn_places(tab)[4] == (1, 5) and tab.count(css(".ball-in_play")) == 1
+  expect drawn_places(tab)[4] == (2, 6) and tab.count(css(".ball-in_play")) == 1
   watch(tab)
-  expect drawn_places(tab)[4] == (4, 5) and tab.count(css(".ball-caught")) == 1
+  expect drawn_places(tab)[4] == (5, 6) and tab.count(css(".ball-caught")) == 1
 }
 
 test "someone who is blocked shows it in that beat" {
@@ -37,5 +37,5 @@ test "with reduced motion, the band arrives at once" {
   tab = open_tab("/")
   tab.set_reduced_motion(true)
   begin_order(tab, 3, "right 3")
-  expect drawn_places(tab)[4] == (4, 5) and tab.count(css(".ball-caught")) == 1
+  expect drawn_places(tab)[4] == (5, 6) and tab.count(css(".ball-caught")) == 1
 }

@@ -20,15 +20,15 @@ test "a preview moves nobody, and shows just what the command then does" {
   tab = open_tab("/")
   select(tab, 3)
   tab.hover("No. 3, left 3")
-  expect drawn_places(tab)[2] == (3, 4) and tab.is_visible("2 commands left")
+  expect drawn_places(tab)[2] == (4, 5) and tab.is_visible("2 commands left")
   expect tab.texts(css(".ghost-mark")) == ["3", "5"] and tab.texts(css(".blocked")) == ["5"]
-  expect place_of(tab, "#ghost-3") == (0, 4) and place_of(tab, "#ghost-5") == (0, 5)
+  expect place_of(tab, "#ghost-3") == (1, 5) and place_of(tab, "#ghost-5") == (1, 6)
   told = "No. 3 marches left 3. The tuba is blocked by the wall and keeps No. 3."
   expect status(tab) == told
 
   tab.click("No. 3, left 3")
   watch(tab)
-  expect drawn_places(tab) == [(5, 3), (3, 2), (0, 4), (1, 1), (0, 5)]
+  expect drawn_places(tab) == [(6, 4), (4, 3), (1, 5), (2, 2), (1, 6)]
   expect status(tab) == told and tab.count(css(".ghost-mark")) == 0
 }
 
@@ -77,15 +77,15 @@ test "a previewed arrow points at where the new guide will be, and not where she
   tab.click("Inning 10, not caught yet")
   select(tab, 1)
   tab.hover("No. 1, up 4")
-  expect place_of(tab, "#figure-2") == (2, 5) and place_of(tab, "#ghost-2") == (2, 4)
-  expect arrow_end(tab, ".tone-planned") == (2, 4)
+  expect place_of(tab, "#figure-2") == (3, 6) and place_of(tab, "#ghost-2") == (3, 5)
+  expect arrow_end(tab, ".tone-planned") == (3, 5)
 }
 
 test "each dot is on the square that its command marches to" {
   tab = open_tab("/")
   select(tab, 3)
-  expect place_of(tab, "[aria-label='No. 3, right 3']") == (6, 4)
-  expect place_of(tab, "[aria-label='No. 3, up 1']") == (3, 3)
+  expect place_of(tab, "[aria-label='No. 3, right 3']") == (7, 5)
+  expect place_of(tab, "[aria-label='No. 3, up 1']") == (4, 4)
 }
 
 test "a finger previews with its first tap, and marches with its second" {

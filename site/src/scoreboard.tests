@@ -85,7 +85,7 @@ test "changing innings in the middle of a march leaves nothing behind" {
   wait(100ms)
   tab.click("Inning 3, not caught yet")
   wait(2s)
-  expect drawn_places(tab) == [(3, 0), (1, 1), (5, 5), (1, 4), (4, 6)]
+  expect drawn_places(tab) == [(4, 1), (2, 2), (6, 6), (2, 5), (5, 7)]
   expect tab.is_disabled("Undo") and tab.is_visible("3 commands left")
   expect tab.count(css(".fence")) == 3 and tab.count(css(".mascot")) == 0
 }
@@ -102,7 +102,7 @@ test "in the handoff, the tuba's arrow is redrawn to his new guide" {
   tab.click("Inning 3, not caught yet")
   expect drawn_links(tab) == "2>1 3>1 4>2 5>3"
   order(tab, 2, "right 5")
-  expect drawn_places(tab) == [(3, 0), (6, 1), (5, 5), (5, 4), (4, 6)]
+  expect drawn_places(tab) == [(4, 1), (7, 2), (6, 6), (6, 5), (5, 7)]
   expect drawn_links(tab) == "2>1 3>1 4>3 5>3"
   expect status(tab) == "No. 2 marches right 5. The tuba is blocked by the fence and adopts No. 3."
 }

@@ -1,4 +1,5 @@
-// Ways for page tests to play the game, and to read back what's drawn.
+// Ways for page tests to play the game, and to read back what's drawn. A square is (column, row),
+// from 1 at the top left.
 import test_tabs { BrowserTab, becomes_true, css, open_blank_tab }
 import ./point { Point }
 
@@ -94,7 +95,7 @@ pub fn medals(tab: BrowserTab) -> Text { tab.texts(css(".medal")).join("") }
 
 pub fn status(tab: BrowserTab) -> Text { tab.texts(css(".caption [role=status]")).join("") }
 
-// The square, as (column, row), on which each musician is drawn.
+// The square on which each musician is drawn.
 pub fn drawn_places(tab: BrowserTab) -> List<(Int, Int)> {
   List.filled_by(tab.count(css(".figure")), i => place_of(tab, "#figure-{i + 1}"))
 }
@@ -122,10 +123,10 @@ pub fn arrow_end(tab: BrowserTab, selector: Str) -> (Int, Int) {
 
 fn last_square(coordinates: Str) -> (Int, Int) {
   numbers = coordinates.words().list().filter_map(word => word.to_int())
-  (numbers[numbers.size - 2] / 100, numbers[numbers.size - 1] / 100)
+  (numbers[numbers.size - 2] / 100 + 1, numbers[numbers.size - 1] / 100 + 1)
 }
 
-// In the editor, squares are counted from 1, as their labels count them.
+// A square of the editor's field.
 pub fn plot(column: Int, row: Int) -> Text {
   css(".plot[aria-label^='Column {column}, row {row}:']")
 }

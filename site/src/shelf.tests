@@ -49,11 +49,12 @@ test "five links that open at the same moment are all kept" {
 }
 
 // Alley, Bunt and Curve, as the page saved them when it kept one list. Bunt was caught at par.
+// Saved text counts squares from 0.
 fn saved_in_one_list() -> List<(Text, Text?)> {
   band = `"squares":[[5,3],[3,2],[3,4],[1,1],[1,5]],"guides":[null,0,0,1,2]`
   rest = `"field":{"fences":[],"mascots":[]},"tuba":4`
-  entries = [("Bunt", 3), ("Alley", 4), ("Curve", 7)].map(((title, column)) => {
-    parcel = "\{\"title\":\"{title}\",\"chart\":\{{band},{rest},\"mark\":[{column},5]}}"
+  entries = [("Bunt", 4), ("Alley", 5), ("Curve", 8)].map(((title, column)) => {
+    parcel = "\{\"title\":\"{title}\",\"chart\":\{{band},{rest},\"mark\":[{column - 1},5]}}"
     "\"id-{title}\":\"{codec.base64_url(parcel)}\""
   })
 

@@ -1,9 +1,11 @@
+import ./helpers { at }
+
 test "a sketch gives each musician's square and guide" {
   band = read_band("2 . #\nM 1 3", "3>2") else panic("it's a fair sketch")
-  expect band.squares.map(square => (square.column, square.row)) == [(1, 1), (0, 0), (2, 1)]
+  expect band.squares == [at(2, 2), at(1, 1), at(3, 2)]
   expect band.chain.guides == [none, some(0), some(1)]
-  expect band.field.fences == [Square { column: 2, row: 0 }]
-  expect band.field.mascots == [Square { column: 0, row: 1 }]
+  expect band.field.fences == [at(3, 1)]
+  expect band.field.mascots == [at(1, 2)]
 }
 
 test "a sketch that breaks the rules is refused" {

@@ -1,9 +1,7 @@
-import ./grid { Square, column_count, row_count }
-import ./helpers { band_of, can_catch, random_band, successors }
+import ./grid { Square }
+import ./helpers { all_squares, at, band_of, can_catch, random_band, successors }
 
-fn sample(allowance: Size) -> Game {
-  Game(band_of("1 2 3", "3>2"), 2, Square { column: 5, row: 2 }, allowance)
-}
+fn sample(allowance: Size) -> Game { Game(band_of("1 2 3", "3>2"), 2, at(6, 3), allowance) }
 
 test "the search finds a shortest way, and it works" {
   var game = sample(4)
@@ -25,11 +23,10 @@ test "the search's shortcuts lose no catch of one or two commands" (seed: u32, n
   tuba = Int(number) % band.size()
   once = successors(band, tuba)
   twice = once.flat_map(next => successors(next, tuba))
-  for i in 0..column_count * row_count {
-    mark = Square { column: i % column_count, row: i / column_count }
+  for mark in all_squares() {
     if mark == band.squares[tuba] { continue }
     fewest = [once, twice].find_where(bands => bands.any(after => after.squares[tuba] == mark))
-    expect shortest(Game(band, tuba, mark, 2), 2).map(way => way.size) == fewest.map(at => at + 1)
+    expect shortest(Game(band, tuba, mark, 2), 2).map(way => way.size) == fewest.map(i => i + 1)
   }
 }
 

@@ -13,9 +13,9 @@ test "par is worked out after each change, and after Undo" {
   tab.click(plot(8, 7))
   expect par(tab) == "Par 3"
   tab.click("Undo")
-  expect drawn(tab).ring == (7, 5) and par(tab) == "Par 2"
+  expect drawn(tab).ring == (8, 6) and par(tab) == "Par 2"
   tab.click(plot(4, 5))
-  expect drawn(tab).ring == (3, 4) and par(tab) == "Par 2"
+  expect drawn(tab).ring == (4, 5) and par(tab) == "Par 2"
 }
 
 test "a musician is removed from a full band, and one Undo brings her back" {
@@ -26,7 +26,7 @@ test "a musician is removed from a full band, and one Undo brings her back" {
   expect tab.has_text(css(".caption"), "nine musicians at most") and drawn(tab) == nine
   use_tool(tab, "Remove", [(4, 1)])
   eight = drawn(tab)
-  expect eight.places[5] == (4, 1) and eight.places[7] == (5, 2) and eight.tuba == (5, 2)
+  expect eight.places[5] == (5, 2) and eight.places[7] == (6, 3) and eight.tuba == (6, 3)
   expect eight.links == "2>1 3>1 4>2 5>3 6>2 7>5 8>6" and par(tab) == "Par 2"
   tab.click("Undo")
   expect drawn(tab) == nine
@@ -41,7 +41,7 @@ test "an edit doesn't wait for the search before it, whose result is never shown
   wait(5ms)
   expect tab.texts(css(".par")) == ["Thinking…"]
   tab.click(plot(3, 3))
-  expect drawn(tab).ring == (2, 2)
+  expect drawn(tab).ring == (3, 3)
   always(() => not tab.has_text(css(".par"), "No catch"), () => wait(1s))
   expect par(tab) == "Par 2"
   tab.click("Play")

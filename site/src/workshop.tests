@@ -36,10 +36,10 @@ test "each tool changes the field, and Undo takes back each change" {
   }
 
   expect drawn(tab) == Drawn {
-    places: [(5, 3), (3, 2), (1, 1), (1, 5), (8, 0)],
+    places: [(6, 4), (4, 3), (2, 2), (2, 6), (9, 1)],
     links: "2>5 3>2 4>1 5>1",
-    tuba: (1, 1),
-    ring: (7, 5),
+    tuba: (2, 2),
+    ring: (8, 6),
     fences: 1,
     mascots: 1,
   }
@@ -89,7 +89,7 @@ test "a drag moves a piece with any tool, or sets a guide, and can be called off
   tab.click("Guide")
   tab.drag(plot(2, 6), plot(1, 1))
   after = drawn(tab)
-  expect (after.ring, after.places[1], after.fences) == ((7, 5), (0, 0), 0)
+  expect (after.ring, after.places[1], after.fences) == ((8, 6), (1, 1), 0)
   expect after.links == "2>1 3>1 4>2 5>2"
 
   tab.click("Move")
@@ -105,12 +105,12 @@ test "a finger can tap and drag, and a touch that's interrupted changes nothing"
   tab.tap(plot(2, 6))
   expect status(tab) == "Pick a square for the tuba."
   tab.tap(plot(1, 7))
-  expect drawn(tab).tuba == (0, 6)
+  expect drawn(tab).tuba == (1, 7)
   for is_interrupted in [true, false] {
     tab.finger_down(plot(5, 6), 9.0, 9.0)
     tab.finger_move(plot(8, 6), 9.0, 9.0)
     if is_interrupted { tab.cancel_touch() } else { tab.finger_up() }
-    expect drawn(tab).ring == if is_interrupted { (4, 5) } else { (7, 5) }
+    expect drawn(tab).ring == if is_interrupted { (5, 6) } else { (8, 6) }
   }
 }
 
