@@ -1,10 +1,10 @@
-import ./helpers { band_of, links }
+import ./helpers { band_of, guides_of }
 
 // The guides once the musician with this uniform number has chosen.
 fn after_choice(number: Int, picture: Str, guides: Str = "") -> Text {
   var band = band_of(picture, guides)
   adopt_nearest(edit band, number - 1)
-  links(band)
+  guides_of(band)
 }
 
 test "the nearest musician wins, by the straight line" {

@@ -1,5 +1,5 @@
 import test_tabs { BrowserTab, css, open_tab }
-import ./screen { drawn_links, drawn_places, order, place_of, select, status }
+import ./screen { choose_inning, drawn_guides, drawn_places, order, place_of, select, status }
 
 with test_tabs
 
@@ -8,10 +8,11 @@ const opening_places: List<(Int, Int)> = [(6, 4), (4, 3), (4, 5), (2, 2), (2, 6)
 test "the first screen shows the band, its guides and the mark" {
   tab = open_tab("/")
   expect drawn_places(tab) == opening_places
-  expect drawn_links(tab) == "2>1 3>1 4>2 5>3"
+  expect drawn_guides(tab) == "2>1 3>1 4>2 5>3"
   expect place_of(tab, "#mark") == (5, 6) and place_of(tab, ".plays-tuba") == (2, 6)
   expect tab.is_visible("Inning 1 · Par 1") and tab.is_visible("2 commands left")
   expect tab.is_disabled("Undo") and tab.is_disabled("Restart")
+  for inning in 1..=12 { expect tab.is_visible("Inning {inning}, not caught yet") }
 }
 
 // Whether just one of these is drawn in the very middle of the square.
@@ -21,7 +22,7 @@ fn is_drawn_at(tab: BrowserTab, selector: Str, column: Int, row: Int) -> Bool {
 
 test "fences and mascots are drawn on their own squares" {
   tab = open_tab("/")
-  tab.click("Inning 4, not caught yet")
+  choose_inning(tab, 4)
   expect tab.count(css(".mascot")) == 2 and tab.count(css(".fence")) == 3
   for (column, row) in [(3, 1), (6, 5)] { expect is_drawn_at(tab, ".mascot", column, row) }
   for column in 7..=9 { expect is_drawn_at(tab, ".fence", column, 5) }
@@ -60,9 +61,9 @@ test "the ball drops when the commands run out, and Undo takes them back one at 
 test "Restart puts back the guides as well as the squares" {
   tab = open_tab("/")
   order(tab, 4, "down 4")
-  expect drawn_links(tab) == "2>1 3>1 4>5 5>3"
+  expect drawn_guides(tab) == "2>1 3>1 4>5 5>3"
   tab.click("Restart")
-  expect drawn_places(tab) == opening_places and drawn_links(tab) == "2>1 3>1 4>2 5>3"
+  expect drawn_places(tab) == opening_places and drawn_guides(tab) == "2>1 3>1 4>2 5>3"
   expect tab.is_disabled("Undo")
 }
 
@@ -80,7 +81,7 @@ test "the tuba is offered no squares, and a click on the grass lets go of a musi
 test "the page fits a small phone" {
   tab = open_tab("/")
   tab.resize(340, 700)
-  tab.click("Inning 12, not caught yet")
+  choose_inning(tab, 12)
   order(tab, 1, "down 1")
   expect not tab.overflows_horizontally(css("html"))
 }
@@ -95,7 +96,7 @@ test "in a low window, a preview's caption and March! show with the whole field"
   (width, height) = each((844, 390), (800, 320), (932, 430), (1024, 576), (1024, 600))
   tab = open_tab("/")
   tab.resize(width, height)
-  tab.click("Inning 6, not caught yet")
+  choose_inning(tab, 6)
   tab.click("Hint")
   expect status(tab).ends_with("are blocked too.")
   for scroll in [-2000.0, 2000.0] {

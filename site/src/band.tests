@@ -1,4 +1,4 @@
-import ./helpers { at, band_of, links, places }
+import ./helpers { at, band_of, guides_of, places }
 
 // Steps the musician with this uniform number, and returns the numbers of those who were blocked.
 fn step(edit band: Band, number: Int, direction: Direction) -> List<Int> {
@@ -9,7 +9,7 @@ test "a musician takes her whole branch with her, and nobody else" {
   var band = band_of("1 2 3 4 5", "3>2 4>3")
   expect step(edit band, 2, :down) == []
   expect places(band) == [(1, 1), (2, 2), (3, 2), (4, 2), (5, 1)]
-  expect links(band) == "2>1 3>2 4>3 5>1"
+  expect guides_of(band) == "2>1 3>2 4>3 5>1"
 }
 
 test "a file marches into the squares that it's leaving, whichever way it faces" {

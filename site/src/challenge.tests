@@ -1,5 +1,8 @@
 import test_tabs { BrowserTab, css, open_tab }
-import ./screen { drawn, let_think, make_case_one, make_from, medals, order, par, status, use_tool }
+import ./screen {
+  choose_inning, drawn, let_think, make_from, make_long_puzzle, medals, order, par, status,
+  use_tool,
+}
 
 with test_tabs
 
@@ -17,7 +20,7 @@ fn catch_at_par(tab: BrowserTab) {
 test "a made puzzle plays as an inning does, and leaves its inning alone" {
   tab = open_tab("/")
   inning = drawn(tab)
-  make_case_one(tab, "")
+  make_long_puzzle(tab, "")
   made = drawn(tab)
   tab.click("Play")
   expect drawn(tab) == made and par(tab) == "Par 2"
@@ -26,14 +29,15 @@ test "a made puzzle plays as an inning does, and leaves its inning alone" {
   tab.click("Restart")
   catch_at_par(tab)
   expect award(tab) == "★" and not tab.is_visible("Next inning")
-  tab.click("Inning 1, not caught yet")
+  expect tab.is_visible("Inning 1, not caught yet")
+  choose_inning(tab, 1)
   expect drawn(tab) == inning and tab.stored(:local, "scorecard") is none
 }
 
 test "hints lead to a catch in a made puzzle, and one over par gets a tick" {
   tab = open_tab("/")
   tab.set_reduced_motion(true)
-  make_case_one(tab, "")
+  make_long_puzzle(tab, "")
   tab.click("Play")
   order(tab, 4, "up 1")
   for _ in 0..2 {
@@ -47,7 +51,7 @@ test "hints lead to a catch in a made puzzle, and one over par gets a tick" {
 
 test "a score belongs to the layout, and not to the title" {
   tab = open_tab("/")
-  make_case_one(tab, "Walk-Off")
+  make_long_puzzle(tab, "Walk-Off")
   tab.click("Play")
   catch_at_par(tab)
   expect medals(tab) == "·".repeat(12)

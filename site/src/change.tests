@@ -1,4 +1,4 @@
-import ./helpers { at, band_of, links, random_band }
+import ./helpers { at, band_of, guides_of, random_band }
 import ./innings { puzzles }
 import ./layout { chart_of }
 
@@ -38,19 +38,19 @@ test "a tenth musician is refused, and those above one who is removed move down"
   expect changed(inning(6), :add_musician(at(9, 1))) fails :breaks(:too_many)
   layout = changed(inning(6), :remove(at(4, 1)))
   expect layout.band.squares[5] == at(5, 2) and layout.band.squares[7] == at(6, 3)
-  expect links(layout.band) == "2>1 3>1 4>2 5>3 6>2 7>5 8>6" and layout.tuba == 7
+  expect guides_of(layout.band) == "2>1 3>1 4>2 5>3 6>2 7>5 8>6" and layout.tuba == 7
 }
 
 test "a guide needn't be near or in sight" {
   layout = changed(inning(4), :add_musician(at(1, 4)))
   expect not layout.band.field.has_clear_view(at(1, 4), at(9, 6))
-  expect links(changed(layout, :set_guide(at(1, 4), at(9, 6))).band) == "2>1 3>1 4>2 5>3 6>5"
+  expect guides_of(changed(layout, :set_guide(at(1, 4), at(9, 6))).band) == "2>1 3>1 4>2 5>3 6>5"
 }
 
 // The guides after Follow nearest, in a band whose tuba is No. 2.
 fn after_following(picture: Str, guides: Str = "") -> Text {
   before = Layout.of(chart_of(band_of(picture, guides), 1, at(9, 7)))
-  links(changed(before, :follow_nearest).band)
+  guides_of(changed(before, :follow_nearest).band)
 }
 
 test "in Follow nearest, two who are nearest each other choose in uniform order" {

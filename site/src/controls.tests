@@ -1,9 +1,10 @@
-import test_tabs { BrowserTab, css, open_blank_tab, open_tab }
+import test_tabs { BrowserTab, css, open_tab }
 import ./commentary { describe_march }
 import ./innings { puzzles }
 import ./march
 import ./screen {
-  drawn_links, drawn_places, handle, middle, open_window, order, picked, select, status, watch,
+  choose_inning, drawn_guides, drawn_places, handle, middle, open_window, order, picked, select,
+  status, watch,
 }
 
 with test_tabs
@@ -92,9 +93,7 @@ test "however a drag is ended, its pointer changes nothing afterward" {
 }
 
 test "a touch that's interrupted gives no command, and the next one works" {
-  tab = open_blank_tab()
-  tab.add_touch_screen()
-  tab.visit("/")
+  tab = open_window(1280, 800, is_finger: true).tab
   size = tab.bounding_box(css(".ground")).width / 9.0
   tab.finger_down(handle(3), size / 2.0, size / 2.0)
   tab.finger_move(css(".ground"), 4.5 * size, 4.5 * size)
@@ -117,9 +116,9 @@ test "a double click on a square gives one command" {
 }
 
 test "a click on a bandmate's number picks her, and one on the diamond beside it is a command" {
-  hand = open_window(1280, 800, false)
+  hand = open_window(1280, 800)
   tab = hand.tab
-  tab.click("Inning 2, not caught yet")
+  choose_inning(tab, 2)
   number = css("#figure-3 .uniform")
   for down in [-0.4, 0.0, 0.4] {
     select(tab, 2)
@@ -131,15 +130,15 @@ test "a click on a bandmate's number picks her, and one on the diamond beside it
   hand.tap(middle(tab, css("[aria-label='No. 2, right 4'] .bump")))
   watch(tab)
   expect tab.texts(css(".given")) == ["No. 2, right 4"]
-  expect drawn_places(tab)[1] == (6, 4) and drawn_links(tab).starts_with("2>3 ")
+  expect drawn_places(tab)[1] == (6, 4) and drawn_guides(tab).starts_with("2>3 ")
 }
 
 test "whoever is picked, nothing that gives a command covers anyone's face or number" {
   set_time_limit(120s)
   (width, height) = each((1280, 800), (320, 568))
-  tab = open_window(width, height, false).tab
+  tab = open_window(width, height).tab
   for inning in 1..=puzzles.size {
-    tab.click(css("nav [aria-label^='Inning {inning},']"))
+    choose_inning(tab, inning)
     features = tab.bounding_boxes(css(".figure .uniform, .figure [class^=skin]"))
     for number in 1..=tab.count(css(".handle")) {
       tab.press("{number}")
@@ -155,9 +154,9 @@ test "whoever is picked, nothing that gives a command covers anyone's face or nu
 test "on a phone, a finger can pick any bandmate by her number, and use the mark on her square" {
   set_time_limit(300s)
   inning = each(2, 6)
-  hand = open_window(390, 844, true)
+  hand = open_window(390, 844, is_finger: true)
   tab = hand.tab
-  tab.click("Inning {inning}, not caught yet")
+  choose_inning(tab, inning)
   game = puzzles[inning - 1].start()
   for musician in 0..game.band.size() {
     if musician == game.tuba { continue }

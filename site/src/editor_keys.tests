@@ -19,7 +19,7 @@ test "every change can be made with the keyboard alone" {
   press_all(tab, "g 2 enter 6 enter t 4 enter x 3 enter v 1 enter down enter")
   expect drawn(tab) == Drawn {
     places: [(6, 5), (4, 3), (2, 2), (2, 6), (8, 5)],
-    links: "2>5 3>2 4>1 5>1",
+    guides: "2>5 3>2 4>1 5>1",
     tuba: (2, 2),
     ring: (8, 6),
     fences: 1,

@@ -54,7 +54,7 @@ pub fn places(band: Band) -> List<(Int, Int)> {
 }
 
 // The guides, written as in a sketch.
-pub fn links(band: Band) -> Text {
+pub fn guides_of(band: Band) -> Text {
   var found = List<Text>()
   for musician, maybe in band.chain.guides {
     if maybe is some(guide) { found.push("{musician + 1}>{guide + 1}") }

@@ -1,7 +1,7 @@
 import test_tabs { css, open_tab, wait }
 import ./helpers { can_catch }
 import ./innings { puzzles }
-import ./screen { let_think, order, status }
+import ./screen { choose_inning, let_think, order, status }
 
 test "after any first command, hints lead to a catch if anything does" {
   set_time_limit(300s)
@@ -51,7 +51,7 @@ test "when there's no way left, the hint says to undo" with test_tabs {
 
 test "a hint finds a way that needs every command that's left" with test_tabs {
   tab = open_tab("/")
-  tab.click("Inning 12, not caught yet")
+  choose_inning(tab, 12)
   order(tab, 1, "right 1")
   for _ in 0..4 {
     tab.click("Hint")
@@ -83,7 +83,7 @@ test "a hint for one inning never arrives in another" with test_tabs {
   order(tab, 3, "right 1")
   tab.click("Hint")
   expect status(tab) == "The band director is thinking…"
-  tab.click("Inning 2, not caught yet")
+  choose_inning(tab, 2)
   wait(1s)
   expect status(tab).starts_with("Bring the tuba")
 }

@@ -1,13 +1,12 @@
-import json
-import test_tabs { css, open_tab, role, wait }
+import test_tabs { css, open_blank_tab, open_tab, role, wait }
 import ./design { Design }
 import ./helpers { forged }
 import ./innings { puzzles }
 import ./layout { Chart }
 import ./packing { pack }
 import ./screen {
-  all_saved, drawn, let_think, listed, make_case_one, make_from, order, par, press_all, status,
-  use_tool,
+  all_saved, drawn, let_think, listed, make_from, make_long_puzzle, order, par, press_all, status,
+  store_puzzle, use_tool,
 }
 
 with test_tabs
@@ -17,7 +16,7 @@ test "My puzzles lists them by title, with par and medal, and survives a reload"
   tab.set_reduced_motion(true)
   expect listed(tab) == [] and tab.has_text(css(".library"), "nothing here yet")
   tab.click("Close")
-  make_case_one(tab, "Walk-Off")
+  make_long_puzzle(tab, "Walk-Off")
   tab.click("Play")
   order(tab, 1, "left 2")
   order(tab, 3, "right 7")
@@ -95,7 +94,7 @@ test "a new puzzle joins the list once it's titled, shared or changed, even if t
 
 test "edits that are refused or change nothing save nothing, and a reload shows the innings" {
   tab = open_tab("/")
-  make_case_one(tab, "Kept")
+  make_long_puzzle(tab, "Kept")
   tab.click("Follow nearest")
   saved = all_saved(tab)
   tab.click("Make a puzzle")
@@ -111,9 +110,8 @@ test "edits that are refused or change nothing save nothing, and a reload shows 
 }
 
 test "an untouched puzzle that's in the list already stays, through another look at it" {
-  packed = pack(Design { title: "", layout: puzzles[0].layout() })
   tab = open_tab("/")
-  tab.store(:local, "my-puzzles", "\{\"packed\":\{\"a\":\"{packed}\"}}")
+  store_puzzle(tab, "a", pack(Design { title: "", layout: puzzles[0].layout() }))
   tab.visit("/#edit=a")
   tab.reload()
   tab.click("Done")
@@ -122,8 +120,8 @@ test "an untouched puzzle that's in the list already stays, through another look
 
 test "deleting asks first, and takes just that puzzle off the list and the field" {
   tab = open_tab("/")
-  make_case_one(tab, "Kept")
-  make_case_one(tab, "Doomed")
+  make_long_puzzle(tab, "Kept")
+  make_long_puzzle(tab, "Doomed")
   if each(false, true) { tab.click("Play") }
   tab.click("My puzzles")
   tab.click("Delete Doomed")
@@ -140,9 +138,9 @@ test "deleting asks first, and takes just that puzzle off the list and the field
 
 test "a saved puzzle that breaks a rule can only be deleted, and harms no other" {
   chart = puzzles[0].layout().chart()
-  circle = forged(Chart { ..chart, guides: [none, 3, 0, 1, 2] })
   tab = open_tab("/")
-  tab.store(:local, "my-puzzles", "\{\"packed\":\{\"a\":\"{circle}\",\"b\":\"{forged(chart)}\"}}")
+  store_puzzle(tab, "a", forged(Chart { ..chart, guides: [none, 3, 0, 1, 2] }))
+  store_puzzle(tab, "b", forged(chart))
   tab.visit("/#edit=a")
   expect tab.is_visible("Inning 1 · Par 1")
   expect listed(tab) == ["A damaged puzzle Delete", "Forged Par 1"]
@@ -150,8 +148,8 @@ test "a saved puzzle that breaks a rule can only be deleted, and harms no other"
 
 test "two tabs that edit at once lose none of each other's work" {
   (first, second) = (open_tab("/"), open_tab("/"))
-  make_case_one(first, "Both")
-  make_case_one(second, "Mine")
+  make_long_puzzle(first, "Both")
+  make_long_puzzle(second, "Mine")
   use_tool(first, "Mascot", [(9, 1)])
   second.click("My puzzles")
   second.click("Edit Both")
@@ -165,7 +163,7 @@ test "two tabs that edit at once lose none of each other's work" {
 test "with no room to save, the page says so, and the work can still be played" {
   tab = open_tab("/")
   tab.set_storage_full(true)
-  make_case_one(tab, "Homeless")
+  make_long_puzzle(tab, "Homeless")
   expect tab.is_visible(role(:alert)) and tab.value("Title") == "Homeless"
   tab.click("Play")
   tab.click("Edit")
@@ -175,10 +173,10 @@ test "with no room to save, the page says so, and the work can still be played" 
 test "work that there was no room for outlasts another tab's save, and goes with the next one" {
   (tab, other) = (open_tab("/"), open_tab("/"))
   tab.set_storage_full(true)
-  make_case_one(tab, "Homeless")
+  make_long_puzzle(tab, "Homeless")
   expect tab.count(css("button", text: "OK")) == 1
   tab.set_storage_full(false)
-  make_case_one(other, "Lucky")
+  make_long_puzzle(other, "Lucky")
   expect listed(tab) == ["Homeless Par 2", "Lucky Par 2"] and listed(other) == ["Lucky Par 2"]
   tab.click("Delete Lucky")
   tab.click("Delete")
@@ -201,12 +199,12 @@ test "puzzles with the same title are listed in the order that they were made" {
 test "the last of hundreds of puzzles can be scrolled to and played" {
   set_time_limit(120s)
   layout = puzzles[0].layout()
-  packed = Map.of(
-    List.filled_by(300, i => i),
-    i => ("{i}", pack(Design { title: "No. {i.zero_pad(3)}", layout })),
-  )
-  tab = open_tab("/")
-  tab.store(:local, "my-puzzles", "\{\"packed\":{json.encode(packed)}}")
+  tab = open_blank_tab()
+  for i in 0..300 {
+    store_puzzle(tab, "{i}", pack(Design { title: "No. {i.zero_pad(3)}", layout }))
+  }
+
+  tab.visit("/")
   expect listed(tab).first() == "No. 000 Par 1"
   for _ in 0..3 { tab.scroll_by(css(".library table"), 0.0, 50000.0) }
   tab.click("Play No. 299")

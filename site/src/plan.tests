@@ -1,6 +1,9 @@
-import test_tabs { css, open_blank_tab, open_tab }
+import test_tabs { css, open_tab }
 import ./innings { puzzles }
-import ./screen { arrow_end, drawn_links, drawn_places, order, place_of, select, status, watch }
+import ./screen {
+  arrow_end, choose_inning, drawn_guides, drawn_places, open_window, order, place_of, select,
+  status, watch,
+}
 
 with test_tabs
 
@@ -37,11 +40,11 @@ test "in each inning, the band goes to its chalk marks, and Undo draws it as it 
   inning = each(0..puzzles.size)
   tab = open_tab("/")
   tab.set_reduced_motion(true)
-  tab.click("Inning {inning + 1}, not caught yet")
+  choose_inning(tab, inning + 1)
   var earlier = List<(List<(Int, Int)>, Text)>()
   for (number, direction, steps) in puzzles[inning].answer {
     var places = drawn_places(tab)
-    earlier.push((places, drawn_links(tab)))
+    earlier.push((places, drawn_guides(tab)))
     target = "No. {number}, {direction.name} {steps}"
     select(tab, number)
     tab.hover(target)
@@ -55,7 +58,7 @@ test "in each inning, the band goes to its chalk marks, and Undo draws it as it 
 
   for before in earlier.reversed() {
     tab.click("Undo")
-    expect (drawn_places(tab), drawn_links(tab)) == before
+    expect (drawn_places(tab), drawn_guides(tab)) == before
   }
 
   expect tab.is_disabled("Undo")
@@ -67,14 +70,14 @@ test "a change of guide is previewed as an arrow, which goes when the pointer le
   expect tab.count(css(".bump")) == 2
   tab.hover("No. 3, up 2")
   expect status(tab) == "No. 3 marches up 1. No. 3 is blocked by No. 2 and adopts No. 2."
-  expect tab.count(css(".tone-planned")) == 1 and drawn_links(tab) == "2>1 3>1 4>2 5>3"
+  expect tab.count(css(".tone-planned")) == 1 and drawn_guides(tab) == "2>1 3>1 4>2 5>3"
   tab.hover(css("h1"))
   expect tab.count(css(".tone-planned")) == 0
 }
 
 test "a previewed arrow points at where the new guide will be, and not where she is" {
   tab = open_tab("/")
-  tab.click("Inning 10, not caught yet")
+  choose_inning(tab, 10)
   select(tab, 1)
   tab.hover("No. 1, up 4")
   expect place_of(tab, "#figure-2") == (3, 6) and place_of(tab, "#ghost-2") == (3, 5)
@@ -89,9 +92,7 @@ test "each dot is on the square that its command marches to" {
 }
 
 test "a finger previews with its first tap, and marches with its second" {
-  tab = open_blank_tab()
-  tab.add_touch_screen()
-  tab.visit("/")
+  tab = open_window(1280, 800, is_finger: true).tab
   tab.tap("No. 3, snare drum")
   tab.tap("No. 3, right 3")
   expect status(tab) == "No. 3 marches right 3. That's a catch!"
@@ -102,9 +103,7 @@ test "a finger previews with its first tap, and marches with its second" {
 }
 
 test "a finger can also march by the button under the field" {
-  tab = open_blank_tab()
-  tab.add_touch_screen()
-  tab.visit("/")
+  tab = open_window(1280, 800, is_finger: true).tab
   tab.tap("No. 3, snare drum")
   tab.tap("No. 3, down 1")
   tab.tap("March!")
@@ -113,7 +112,7 @@ test "a finger can also march by the button under the field" {
 
 test "a musician who is boxed in isn't said to have dots" {
   tab = open_tab("/")
-  tab.click("Inning 6, not caught yet")
+  choose_inning(tab, 6)
   order(tab, 1, "right 5")
   select(tab, 5)
   expect tab.count(css(".target")) == 0

@@ -1,6 +1,8 @@
 import test_tabs { BrowserTab, css, open_tab, wait }
 import ./innings { puzzles }
-import ./screen { begin_order, drawn_links, drawn_places, medals, order, place_of, status }
+import ./screen {
+  begin_order, choose_inning, drawn_guides, drawn_places, medals, order, place_of, status,
+}
 
 with test_tabs
 
@@ -35,12 +37,12 @@ test "a dropped ball scores nothing, and offers another try" {
 
 test "a catch is saved for its own inning alone, even if the player leaves during the march" {
   tab = open_tab("/")
-  tab.click("Inning 2, not caught yet")
+  choose_inning(tab, 2)
   order(tab, 2, "up 1")
   tab.click("Hint")
   expect status(tab).ends_with("That's a catch!") and tab.stored(:local, "scorecard") is none
   tab.click("March!")
-  tab.click("Inning 3, not caught yet")
+  choose_inning(tab, 3)
   wait(2s)
   expect medals(tab) == "·★··········"
   expect tab.stored(:local, "scorecard") == `{"fewest":{"Branch Out":2}}`
@@ -71,7 +73,7 @@ test "a scorecard that can't be read is no obstacle" {
 
 test "two tabs add to the same scorecard" {
   (first, second) = (open_tab("/"), open_tab("/"))
-  second.click("Inning 2, not caught yet")
+  choose_inning(second, 2)
   order(second, 2, "up 1")
   begin_order(first, 3, "right 3")
   order(second, 2, "right 3")
@@ -80,10 +82,10 @@ test "two tabs add to the same scorecard" {
 
 test "changing innings in the middle of a march leaves nothing behind" {
   tab = open_tab("/")
-  tab.click("Inning 12, not caught yet")
+  choose_inning(tab, 12)
   begin_order(tab, 1, "down 1")
   wait(100ms)
-  tab.click("Inning 3, not caught yet")
+  choose_inning(tab, 3)
   wait(2s)
   expect drawn_places(tab) == [(4, 1), (2, 2), (6, 6), (2, 5), (5, 7)]
   expect tab.is_disabled("Undo") and tab.is_visible("3 commands left")
@@ -93,17 +95,17 @@ test "changing innings in the middle of a march leaves nothing behind" {
 test "a click on the inning that's being played doesn't lose the game" {
   tab = open_tab("/")
   order(tab, 3, "right 1")
-  tab.click("Inning 1, not caught yet")
+  choose_inning(tab, 1)
   expect tab.is_visible("1 command left")
 }
 
 test "in the handoff, the tuba's arrow is redrawn to his new guide" {
   tab = open_tab("/")
-  tab.click("Inning 3, not caught yet")
-  expect drawn_links(tab) == "2>1 3>1 4>2 5>3"
+  choose_inning(tab, 3)
+  expect drawn_guides(tab) == "2>1 3>1 4>2 5>3"
   order(tab, 2, "right 5")
   expect drawn_places(tab) == [(4, 1), (7, 2), (6, 6), (6, 5), (5, 7)]
-  expect drawn_links(tab) == "2>1 3>1 4>3 5>3"
+  expect drawn_guides(tab) == "2>1 3>1 4>3 5>3"
   expect status(tab) == "No. 2 marches right 5. The tuba is blocked by the fence and adopts No. 3."
 }
 

@@ -3,6 +3,10 @@
 import test_tabs { BrowserTab, becomes_true, css, open_blank_tab }
 import ./point { Point }
 
+pub fn choose_inning(tab: BrowserTab, inning: Int) {
+  tab.click(css("nav [aria-label^='Inning {inning},']"))
+}
+
 // Gives a command and watches the march, as in `order(tab, 3, "right 2")`.
 pub fn order(tab: BrowserTab, number: Int, march: Str) {
   begin_order(tab, number, march)
@@ -42,7 +46,7 @@ pub fn picked(tab: BrowserTab) -> Int? {
 // A finger or a mouse. It goes to points of the window, and doesn't follow a page that moves.
 pub data Hand { tab: BrowserTab, is_finger: Bool }
 
-pub fn open_window(width: Int, height: Int, is_finger: Bool) -> Hand {
+pub fn open_window(width: Int, height: Int, is_finger: Bool = false) -> Hand {
   tab = open_blank_tab()
   if is_finger { tab.add_touch_screen() }
   tab.resize(width, height)
@@ -106,15 +110,15 @@ pub fn place_of(tab: BrowserTab, selector: Str) -> (Int, Int) {
 }
 
 // Whom each arrow points at, written as in a sketch.
-pub fn drawn_links(tab: BrowserTab) -> Text {
+pub fn drawn_guides(tab: BrowserTab) -> Text {
   places = drawn_places(tab)
-  var links = List<Text>()
+  var guides = List<Text>()
   for number in 2..=places.size {
     guide = places.find(arrow_end(tab, "#link-{number}")) else panic("her arrow points at nobody")
-    links.push("{number}>{guide + 1}")
+    guides.push("{number}>{guide + 1}")
   }
 
-  links.join(" ")
+  guides.join(" ")
 }
 
 pub fn arrow_end(tab: BrowserTab, selector: Str) -> (Int, Int) {
@@ -138,12 +142,12 @@ pub fn use_tool(tab: BrowserTab, tool: Str, squares: [(Int, Int)]) {
 }
 
 pub fn make_from(tab: BrowserTab, inning: Int) {
-  tab.click(css("nav [aria-label^='Inning {inning},']"))
+  choose_inning(tab, inning)
   tab.click("Make a puzzle")
 }
 
-// Inning 1 with its ring at (8, 6), where par is 2.
-pub fn make_case_one(tab: BrowserTab, title: Str) {
+// The long puzzle is inning 1 with its ring at (8, 6), where par is 2.
+pub fn make_long_puzzle(tab: BrowserTab, title: Str) {
   make_from(tab, 1)
   tab.type("Title", title)
   use_tool(tab, "Ring", [(8, 6)])
@@ -162,6 +166,11 @@ pub fn listed(tab: BrowserTab) -> List<Text> {
   tab.texts(css(".library tbody tr")).map(row => row.cut_text(" Play Edit").0)
 }
 
+// Saves a packed puzzle under its own key, as another tab would.
+pub fn store_puzzle(tab: BrowserTab, id: Str, packed: Str) {
+  tab.store(:local, "my-puzzles/{id}", packed)
+}
+
 pub fn all_saved(tab: BrowserTab) -> List<(Text, Text?)> {
   tab.stored_keys(:local).map(key => (key, tab.stored(:local, key)))
 }
@@ -169,7 +178,7 @@ pub fn all_saved(tab: BrowserTab) -> List<(Text, Text?)> {
 // All that's drawn of a layout.
 pub data Drawn {
   places: List<(Int, Int)>,
-  links: Text,
+  guides: Text,
   tuba: (Int, Int),
   ring: (Int, Int),
   fences: Int,
@@ -179,7 +188,7 @@ pub data Drawn {
 pub fn drawn(tab: BrowserTab) -> Drawn {
   Drawn {
     places: drawn_places(tab),
-    links: drawn_links(tab),
+    guides: drawn_guides(tab),
     tuba: place_of(tab, ".plays-tuba"),
     ring: place_of(tab, "#mark"),
     fences: tab.count(css(".fence")),

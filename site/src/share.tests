@@ -6,7 +6,8 @@ import ./innings { puzzles }
 import ./layout { Chart, Layout }
 import ./packing { pack }
 import ./screen {
-  all_saved, drawn, let_think, listed, make_case_one, medals, order, par, press_all, use_tool,
+  all_saved, choose_inning, drawn, let_think, listed, make_long_puzzle, medals, order, par,
+  press_all, use_tool,
 }
 
 with test_tabs
@@ -15,9 +16,10 @@ const odd_title = "Tom & Zoë's <b>#1</b> 100%?"
 
 const not_kept_words = "That address is for editing a puzzle that isn't kept in this browser. In the editor, Share gives a link that anyone can play."
 
-fn case_one() -> Layout { changed(puzzles[0].layout(), :move_ring(at(8, 6))) }
+// The layout that `make_long_puzzle` makes.
+fn long_puzzle() -> Layout { changed(puzzles[0].layout(), :move_ring(at(8, 6))) }
 
-fn path_for(title: Str) -> Text { "/#puzzle={pack(Design { title, layout: case_one() })}" }
+fn path_for(title: Str) -> Text { "/#puzzle={pack(Design { title, layout: long_puzzle() })}" }
 
 fn title_on_show(tab: BrowserTab) -> Text {
   let_think(tab)
@@ -26,7 +28,7 @@ fn title_on_show(tab: BrowserTab) -> Text {
 
 test "Share shows the link and copies it, from the editor, the game and the list" {
   tab = open_tab("/")
-  make_case_one(tab, odd_title)
+  make_long_puzzle(tab, odd_title)
   place = each("editor", "game", "list")
   if place == "game" { tab.click("Play") }
   if place == "list" { tab.click("My puzzles") }
@@ -39,7 +41,7 @@ test "Share shows the link and copies it, from the editor, the game and the list
 
 test "a link starts exactly its puzzle, with no medal, and is added just once" {
   maker = open_tab("/")
-  make_case_one(maker, odd_title)
+  make_long_puzzle(maker, odd_title)
   maker.click("Play")
   start = drawn(maker)
   order(maker, 1, "left 2")
@@ -52,15 +54,15 @@ test "a link starts exactly its puzzle, with no medal, and is added just once" {
   expect par(friend) == "Par 2" and friend.count(css(".award")) == 0
   friend.reload()
   expect title_on_show(friend) == odd_title
-  friend.click("Inning 2, not caught yet")
-  expect friend.address() == "/"
+  choose_inning(friend, 2)
+  expect friend.address() == "/" and medals(friend) == "·".repeat(12)
   friend.visit(path)
   expect title_on_show(friend) == odd_title and listed(friend) == ["{odd_title} Par 2"]
 }
 
 test "a link to a layout that's there already keeps its own title, and renames nothing" {
   tab = open_tab("/")
-  make_case_one(tab, "Mine")
+  make_long_puzzle(tab, "Mine")
   tab.click("My puzzles")
   tab.visit(path_for("Theirs"))
   expect title_on_show(tab) == "Theirs" and tab.is_visible("3 commands left")
@@ -79,8 +81,8 @@ test "a puzzle from a link doesn't come back once it's been changed" {
 
 test "a bad link gets a message and the usual innings, and changes nothing that's saved" {
   set_time_limit(120s)
-  chart = case_one().chart()
-  packed = pack(Design { title: odd_title, layout: case_one() })
+  chart = long_puzzle().chart()
+  packed = pack(Design { title: odd_title, layout: long_puzzle() })
   crowded = Chart { ..chart, squares: chart.squares[..4] + [chart.squares[0]] }
   bad: List<(Text, Text)> = [
     ("puzzle={packed.first_bytes(packed.size / 2)}", "can't be read"),
@@ -96,7 +98,7 @@ test "a bad link gets a message and the usual innings, and changes nothing that'
 
   tab = open_tab("/")
   order(tab, 3, "right 3")
-  make_case_one(tab, "Mine")
+  make_long_puzzle(tab, "Mine")
   saved = all_saved(tab)
   for (fragment, reason) in bad {
     // It may be opened in a new tab, or pasted over the address of one that's in use.

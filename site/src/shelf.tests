@@ -4,9 +4,10 @@ import codec
 import random
 import test_tabs { BrowserTab, open_blank_tab }
 import ./change { changed }
-import ./helpers { at }
+import ./helpers { at, forged }
 import ./innings { puzzles }
-import ./screen { all_saved, let_think, listed, make_case_one }
+import ./layout { Chart }
+import ./screen { all_saved, let_think, listed, make_long_puzzle }
 
 with test_tabs
 
@@ -90,13 +91,26 @@ test "puzzles that were saved in one list still open, and one that's deleted sta
   expect listed(tab) == ["Bunt Par 1★", "Curve Par 2"]
 }
 
+test "a puzzle in the old list that breaks a rule can only be deleted, and harms no other" {
+  chart = puzzles[0].layout().chart()
+  circle = forged(Chart { ..chart, guides: [none, 3, 0, 1, 2] })
+
+  // An older page, in another tab, writes the list.
+  tab = open_alone("tab", [], "/")
+  tab.store(:local, "my-puzzles", "\{\"packed\":\{\"a\":\"{circle}\",\"b\":\"{forged(chart)}\"}}")
+  expect listed(tab) == ["A damaged puzzle Delete", "Forged Par 1"]
+  tab.visit("/#edit=a")
+  expect tab.is_visible("Inning 1 · Par 1")
+  expect listed(tab) == ["A damaged puzzle Delete", "Forged Par 1"]
+}
+
 type Save = link | title | play | share | rename_old | rename_new | delete_old | delete_new
 
 test "whatever tabs save at the same moment, and whichever is last, each one's work stands" {
   set_time_limit(300s)
   first = open_alone("first", saved_in_one_list(), "/")
-  make_case_one(first, "Dinger")
-  make_case_one(first, "Error")
+  make_long_puzzle(first, "Dinger")
+  make_long_puzzle(first, "Error")
   before = all_saved(first)
   var saves: List<Save> = Save.all, rng = random.new(each(1, 2)), tabs = List<BrowserTab>()
   rng.shuffle(edit saves)
@@ -104,7 +118,7 @@ test "whatever tabs save at the same moment, and whichever is last, each one's w
     tab = open_alone(save.name, before, "/")
     match save {
       :link => tab.visit("/#puzzle={packed_with_ring("Linked", 6)}")
-      :title => make_case_one(tab, "Made")
+      :title => make_long_puzzle(tab, "Made")
       :play | :share => {
         tab.click("Make a puzzle")
         let_think(tab)

@@ -5,7 +5,8 @@ import ./commentary { describe_command }
 import ./innings { puzzles }
 import ./march
 import ./screen {
-  Hand, handle, middle, open_window, order, picked, press_all, scrolled, status, watch,
+  Hand, choose_inning, handle, middle, open_window, order, picked, press_all, scrolled, status,
+  watch,
 }
 
 with test_tabs
@@ -19,7 +20,7 @@ test "a level drag makes inning 1's catch in an upright window, and the page sta
     (960, 1000, false),
     (700, 700, false),
   )
-  hand = open_window(width, height, is_finger)
+  hand = open_window(width, height, is_finger: is_finger)
   tab = hand.tab
   tab.set_frame_rate(5)
   (start, size) = (middle(tab, handle(3)), tab.bounding_box(handle(3)).width)
@@ -31,9 +32,9 @@ test "a level drag makes inning 1's catch in an upright window, and the page sta
 }
 
 test "on a phone, a tap picks the musician that it lands on, and takes back no command" {
-  hand = open_window(390, 844, true)
+  hand = open_window(390, 844, is_finger: true)
   tab = hand.tab
-  tab.click("Inning 9, not caught yet")
+  choose_inning(tab, 9)
   order(tab, 1, "up 2")
   tab.scroll_by(css("#field"), 0.0, -2000.0)
   hand.tap(middle(tab, handle(5)))
@@ -41,14 +42,14 @@ test "on a phone, a tap picks the musician that it lands on, and takes back no c
 }
 
 test "on a phone, a tap that slips by a pixel gives no command" {
-  hand = open_window(390, 844, true)
+  hand = open_window(390, 844, is_finger: true)
   start = middle(hand.tab, handle(3))
   hand.drag(start, start.plus(1.0, 0.0))
   expect picked(hand.tab) == 3 and hand.tab.is_visible("2 commands left")
 }
 
 test "on a phone, neither a number key nor a hint scrolls the page" {
-  tab = open_window(390, 844, true).tab
+  tab = open_window(390, 844, is_finger: true).tab
   tab.press("3")
   wait(1s)
   expect picked(tab) == 3 and scrolled(tab) == 0.0
@@ -77,10 +78,10 @@ test "in any window, however it's scrolled, no way of picking a musician moves t
   seed = each(0..windows.size)
   (width, height) = windows[seed]
   var rng = random.new(seed)
-  hand = open_window(width, height, seed % 2 == 1)
+  hand = open_window(width, height, is_finger: seed % 2 == 1)
   tab = hand.tab
   inning = rng.below(puzzles.size)
-  tab.click("Inning {inning + 1}, not caught yet")
+  choose_inning(tab, inning + 1)
   for way in ["press", "key", "hint", "press", "key", "outline"] {
     var number = scroll_to_someone(hand, height, edit rng)
     row = css(".lineup .uniform", text: "No. {number}")
@@ -112,12 +113,12 @@ test "in any window, a drag gives the command that the hand traced, even if the 
   seed = each(0..windows.size)
   (width, height) = windows[seed]
   var rng = random.new(seed)
-  hand = open_window(width, height, seed % 2 == 0)
+  hand = open_window(width, height, is_finger: seed % 2 == 0)
   tab = hand.tab
   tab.set_reduced_motion(true)
   inning = rng.below(puzzles.size)
   game = puzzles[inning].start()
-  tab.click("Inning {inning + 1}, not caught yet")
+  choose_inning(tab, inning + 1)
   var drags = 0
   while drags < 3 {
     number = scroll_to_someone(hand, height, edit rng)

@@ -27,7 +27,7 @@ test "a musician is removed from a full band, and one Undo brings her back" {
   use_tool(tab, "Remove", [(4, 1)])
   eight = drawn(tab)
   expect eight.places[5] == (5, 2) and eight.places[7] == (6, 3) and eight.tuba == (6, 3)
-  expect eight.links == "2>1 3>1 4>2 5>3 6>2 7>5 8>6" and par(tab) == "Par 2"
+  expect eight.guides == "2>1 3>1 4>2 5>3 6>2 7>5 8>6" and par(tab) == "Par 2"
   tab.click("Undo")
   expect drawn(tab) == nine
 }

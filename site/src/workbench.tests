@@ -9,7 +9,7 @@ test "in Follow nearest, a tie goes to the lower number" {
   make_from(tab, 6)
   before = drawn(tab)
   tab.click("Follow nearest")
-  expect drawn(tab) == Drawn { ..before, links: "2>1 3>1 4>2 5>2 6>3 7>4 8>5 9>7" }
+  expect drawn(tab) == Drawn { ..before, guides: "2>1 3>1 4>2 5>2 6>3 7>4 8>5 9>7" }
   expect par(tab) == "Par 2" and status(tab) == "1 guide changed."
 }
 
@@ -17,9 +17,9 @@ test "Follow nearest works by its key, takes in the tuba, and is one change to u
   tab = open_tab("/")
   make_from(tab, 8)
   before = drawn(tab)
-  expect par(tab) == "Par 3" and before.links == "2>1 3>1 4>1 5>2 6>3 7>4"
+  expect par(tab) == "Par 3" and before.guides == "2>1 3>1 4>1 5>2 6>3 7>4"
   tab.press("a")
-  expect drawn(tab) == Drawn { ..before, links: "2>3 3>1 4>3 5>2 6>3 7>4" }
+  expect drawn(tab) == Drawn { ..before, guides: "2>3 3>1 4>3 5>2 6>3 7>4" }
   expect par(tab) == "Par 4" and status(tab) == "2 guides changed."
   tab.click("Undo")
   expect drawn(tab) == before and par(tab) == "Par 3" and tab.is_disabled("Undo")
@@ -32,7 +32,7 @@ test "the guides from Follow nearest are saved, and go into the link" {
   maker.press("a")
   maker.reload()
   made = drawn(maker)
-  expect made.links == "2>3 3>1 4>3 5>2 6>3 7>4" and par(maker) == "Par 4"
+  expect made.guides == "2>3 3>1 4>3 5>2 6>3 7>4" and par(maker) == "Par 4"
   maker.click("Share")
   path = "/#{maker.value("Link").cut('#').1 else panic("it has a fragment")}"
 
@@ -49,13 +49,13 @@ test "Follow nearest sees over a fence but not a mascot, and leaves no idle chan
   use_tool(tab, "Remove", [(4, 3), (2, 2)])
   use_tool(tab, "Musician", [(3, 2)])
   bare = drawn(tab)
-  expect bare.links == "2>1 3>2 4>1"
+  expect bare.guides == "2>1 3>2 4>1"
   obstacle = each("Fence", "Mascot")
   use_tool(tab, obstacle, [(4, 4)])
   before = drawn(tab)
   tab.click("Follow nearest")
   if obstacle == "Fence" {
-    expect drawn(tab) == Drawn { ..before, links: "2>1 3>2 4>2" }
+    expect drawn(tab) == Drawn { ..before, guides: "2>1 3>2 4>2" }
     expect status(tab) == "1 guide changed."
   } else {
     expect drawn(tab) == before and status(tab) == "No guide changed."
@@ -70,7 +70,7 @@ test "in Follow nearest, one who sees nobody keeps her guide" {
   use_tool(tab, "Mascot", [(3, 2), (2, 3), (3, 3), (4, 4)])
   use_tool(tab, "Guide", [(2, 2), (4, 5)])
   tab.click("Follow nearest")
-  expect drawn(tab).links == "2>1 3>1 4>3 5>3" and status(tab) == "No guide changed."
+  expect drawn(tab).guides == "2>1 3>1 4>3 5>3" and status(tab) == "No guide changed."
 }
 
 test "Follow nearest lets go of what's held, and its count stays until the next thing is done" {

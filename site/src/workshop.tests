@@ -1,5 +1,5 @@
-import test_tabs { css, open_blank_tab, open_tab }
-import ./screen { Drawn, drawn, listed, make_from, order, par, plot, status, use_tool }
+import test_tabs { css, open_tab }
+import ./screen { Drawn, drawn, listed, make_from, open_window, order, par, plot, status, use_tool }
 
 with test_tabs
 
@@ -37,7 +37,7 @@ test "each tool changes the field, and Undo takes back each change" {
 
   expect drawn(tab) == Drawn {
     places: [(6, 4), (4, 3), (2, 2), (2, 6), (9, 1)],
-    links: "2>5 3>2 4>1 5>1",
+    guides: "2>5 3>2 4>1 5>1",
     tuba: (2, 2),
     ring: (8, 6),
     fences: 1,
@@ -90,7 +90,7 @@ test "a drag moves a piece with any tool, or sets a guide, and can be called off
   tab.drag(plot(2, 6), plot(1, 1))
   after = drawn(tab)
   expect (after.ring, after.places[1], after.fences) == ((8, 6), (1, 1), 0)
-  expect after.links == "2>1 3>1 4>2 5>2"
+  expect after.guides == "2>1 3>1 4>2 5>2"
 
   tab.click("Move")
   tab.drag(plot(1, 1), css("h1"))
@@ -98,9 +98,7 @@ test "a drag moves a piece with any tool, or sets a guide, and can be called off
 }
 
 test "a finger can tap and drag, and a touch that's interrupted changes nothing" {
-  tab = open_blank_tab()
-  tab.add_touch_screen()
-  tab.visit("/")
+  tab = open_window(1280, 800, is_finger: true).tab
   tab.tap("Make a puzzle")
   tab.tap(plot(2, 6))
   expect status(tab) == "Pick a square for the tuba."
