@@ -1,7 +1,7 @@
 import test_tabs { BrowserTab, css, open_tab }
 import ./screen {
-  choose_inning, drawn, let_think, make_from, make_long_puzzle, medals, order, par, status,
-  use_tool,
+  choose_inning, delete_puzzle, drawn, let_think, listed, make_from, make_long_puzzle, medals,
+  order, par, status, use_tool,
 }
 
 with test_tabs
@@ -66,6 +66,25 @@ test "a score belongs to the layout, and not to the title" {
   // Undo still reaches the changes from before the game.
   tab.click("Undo")
   expect par(tab) == "Par 1"
+}
+
+test "a worse catch leaves the star, which outlasts its puzzle and comes back with the layout" {
+  tab = open_tab("/")
+  tab.set_reduced_motion(true)
+  make_long_puzzle(tab, "Bunt")
+  tab.click("Play")
+  catch_at_par(tab)
+  tab.click("Restart")
+  order(tab, 4, "up 1")
+  order(tab, 1, "left 2")
+  order(tab, 3, "right 7")
+  expect status(tab) == "Caught in 3 commands! Do it in 2 for a star."
+  expect listed(tab) == ["Bunt Par 2★"]
+
+  delete_puzzle(tab, "Bunt")
+  tab.reload()
+  make_long_puzzle(tab, "Again")
+  expect listed(tab) == ["Again Par 2★"] and medals(tab) == "·".repeat(12)
 }
 
 test "a copy of an inning doesn't share its score" {

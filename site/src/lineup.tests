@@ -1,5 +1,5 @@
 import test_tabs { BrowserTab, css, open_tab }
-import ./screen { order, status }
+import ./screen { order, outline_row, status }
 
 with test_tabs
 
@@ -19,7 +19,7 @@ test "the outline shows each musician under her guide, and follows a change" {
 
 test "a musician who is picked in the outline can be aimed with the arrows" {
   tab = open_tab("/")
-  tab.click(css(".lineup .uniform", text: "No. 3"))
+  tab.click(outline_row(3))
   tab.press("down")
   expect status(tab) == "No. 3 marches down 1."
 }

@@ -36,6 +36,9 @@ pub fn select(tab: BrowserTab, number: Int) { tab.click(handle(number)) }
 
 pub fn handle(number: Int) -> Text { css(".handle[aria-label^='No. {number},']") }
 
+// A musician in "Who follows whom".
+pub fn outline_row(number: Int) -> Text { css(".lineup .uniform", text: "No. {number}") }
+
 // Whoever is picked, by her uniform number.
 pub fn picked(tab: BrowserTab) -> Int? {
   label = css(".handle[aria-pressed=true]")
@@ -164,6 +167,12 @@ pub fn listed(tab: BrowserTab) -> List<Text> {
   if not tab.is_visible(css(".library")) { tab.click("My puzzles") }
   let_think(tab)
   tab.texts(css(".library tbody tr")).map(row => row.cut_text(" Play Edit").0)
+}
+
+pub fn delete_puzzle(tab: BrowserTab, title: Str) {
+  _ = listed(tab)
+  tab.click("Delete {title}")
+  tab.click("Delete")
 }
 
 // Saves a packed puzzle under its own key, as another tab would.

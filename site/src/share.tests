@@ -6,8 +6,8 @@ import ./innings { puzzles }
 import ./layout { Chart, Layout }
 import ./packing { pack }
 import ./screen {
-  all_saved, choose_inning, drawn, let_think, listed, make_long_puzzle, medals, order, par,
-  press_all, use_tool,
+  all_saved, choose_inning, delete_puzzle, drawn, let_think, listed, make_from, make_long_puzzle,
+  medals, order, par, press_all, store_puzzle, use_tool,
 }
 
 with test_tabs
@@ -70,6 +70,17 @@ test "a link to a layout that's there already keeps its own title, and renames n
   expect tab.value("Title") == "Mine" and listed(tab) == ["Mine Par 2"]
 }
 
+test "of two puzzles with a link's layout, Edit opens the one with its title" {
+  tab = open_tab("/")
+  make_long_puzzle(tab, "Alley")
+  make_long_puzzle(tab, "Bunt")
+  (title, edited) = each(("Bunt", "Bunt"), ("Alley", "Alley"), ("Curve", "Alley"))
+  tab.visit(path_for(title))
+  expect title_on_show(tab) == title
+  tab.click("Edit")
+  expect tab.value("Title") == edited and listed(tab) == ["Alley Par 2", "Bunt Par 2"]
+}
+
 test "a puzzle from a link doesn't come back once it's been changed" {
   tab = open_tab(path_for("Theirs"))
   let_think(tab)
@@ -130,6 +141,39 @@ test "the editor's address, in another browser, points to Share and saves nothin
   expect again.is_visible("The field, to edit") and drawn(again).fences == 1
 }
 
+test "the editor's address for a damaged puzzle says so, and the puzzle can only be deleted" {
+  tab = open_tab("/")
+  make_long_puzzle(tab, "Alley")
+  address = tab.address()
+  make_from(tab, 1)
+  tab.type("Title", "Bunt")
+  use_tool(tab, "Ring", [(3, 6)])
+  tab.click("Done")
+  store_puzzle(tab, address.strip_prefix("/#edit=") else panic("it's the editor's"), "?")
+  tab.reload()
+  tab.visit(address)
+  expect tab.is_visible("Inning 1 · Par 1")
+  expect tab.texts(role(:alert))
+    == ["That address is for editing a saved puzzle that can't be read."]
+  expect listed(tab) == ["A damaged puzzle Delete", "Bunt Par 1"]
+  delete_puzzle(tab, "A damaged puzzle")
+  tab.reload()
+  expect listed(tab) == ["Bunt Par 1"]
+}
+
+test "an address with a part missing gets its message and the innings, and saves nothing" {
+  unreadable = "That link can't be read. It may have been cut short."
+  for (path, words) in [
+    ("/#edit=", not_kept_words),
+    ("/#puzzle=", unreadable),
+    (path_for("Bare").replace("puzzle=", ""), unreadable),
+  ] {
+    tab = open_tab(path)
+    expect tab.texts(role(:alert)) == [words]
+    expect tab.is_visible("Inning 1 · Par 1") and listed(tab) == []
+  }
+}
+
 test "no address that the page gives is called cut short, whatever has become of its puzzle" {
   set_time_limit(120s)
   maker = open_tab("/")
@@ -169,4 +213,14 @@ test "a player who moves on while a link is being checked isn't pulled back" {
   wait(2s)
   expect title_on_show(tab) == "Forward, March" and tab.count(css(".given")) == 1
   expect tab.has_text(role(:alert), "waiting in My puzzles") and listed(tab) == ["Late Par 2"]
+}
+
+test "a player who opens the editor while a link is being checked stays in it" {
+  tab = open_tab(path_for("Late"))
+  inning = drawn(tab)
+  expect tab.is_visible("Thinking about that link's puzzle…")
+  tab.click("Make a puzzle")
+  expect par(tab) == "Par 1" and tab.is_visible("The field, to edit") and drawn(tab) == inning
+  expect tab.texts(role(:alert)) == ["That link's puzzle is waiting in My puzzles."]
+  expect listed(tab) == ["Late Par 2"]
 }

@@ -7,7 +7,7 @@ import ./change { changed }
 import ./helpers { at, forged }
 import ./innings { puzzles }
 import ./layout { Chart }
-import ./screen { all_saved, let_think, listed, make_long_puzzle }
+import ./screen { all_saved, delete_puzzle, let_think, listed, make_long_puzzle }
 
 with test_tabs
 
@@ -71,12 +71,6 @@ fn rename(tab: BrowserTab, title: Str, new_title: Str) {
   tab.type("Title", new_title)
 }
 
-fn delete(tab: BrowserTab, title: Str) {
-  _ = listed(tab)
-  tab.click("Delete {title}")
-  tab.click("Delete")
-}
-
 test "puzzles that were saved in one list still open, and one that's deleted stays gone" {
   tab = open_alone("tab", saved_in_one_list(), "/#edit=id-Alley")
   expect tab.value("Title") == "Alley"
@@ -86,9 +80,19 @@ test "puzzles that were saved in one list still open, and one that's deleted sta
     rename(tab, "Alley", "Alley")
   }
 
-  delete(tab, "Alley")
+  delete_puzzle(tab, "Alley")
   tab.reload()
   expect listed(tab) == ["Bunt Par 1★", "Curve Par 2"]
+}
+
+test "a puzzle's own key wins over the old list, and work that's unsaved wins over both" {
+  tab = open_alone("tab", saved_in_one_list(), "/")
+  rename(tab, "Alley", "Stored")
+  tab.set_storage_full(true)
+  rename(tab, "Stored", "Unsaved")
+  expect listed(tab) == ["Bunt Par 1★", "Curve Par 2", "Unsaved Par 1"]
+  tab.reload()
+  expect listed(tab) == ["Bunt Par 1★", "Curve Par 2", "Stored Par 1"]
 }
 
 test "a puzzle in the old list that breaks a rule can only be deleted, and harms no other" {
@@ -126,8 +130,8 @@ test "whatever tabs save at the same moment, and whichever is last, each one's w
       }
       :rename_old => rename(tab, "Bunt", "Bunted")
       :rename_new => rename(tab, "Dinger", "Dinged")
-      :delete_old => delete(tab, "Alley")
-      :delete_new => delete(tab, "Error")
+      :delete_old => delete_puzzle(tab, "Alley")
+      :delete_new => delete_puzzle(tab, "Error")
     }
 
     let_think(tab)

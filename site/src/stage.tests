@@ -4,10 +4,7 @@ import test_tabs { css, wait }
 import ./commentary { describe_command }
 import ./innings { puzzles }
 import ./march
-import ./screen {
-  Hand, choose_inning, handle, middle, open_window, order, picked, press_all, scrolled, status,
-  watch,
-}
+import ./screen { Hand, choose_inning, handle, middle, open_window, order, outline_row, picked, press_all, scrolled, status, watch }
 
 with test_tabs
 
@@ -84,7 +81,7 @@ test "in any window, however it's scrolled, no way of picking a musician moves t
   choose_inning(tab, inning + 1)
   for way in ["press", "key", "hint", "press", "key", "outline"] {
     var number = scroll_to_someone(hand, height, edit rng)
-    row = css(".lineup .uniform", text: "No. {number}")
+    row = outline_row(number)
     if way == "outline" { tab.hover(row) }
     field = tab.bounding_box(css("#field"))
     match way {

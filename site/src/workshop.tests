@@ -1,5 +1,7 @@
-import test_tabs { css, open_tab }
-import ./screen { Drawn, drawn, listed, make_from, open_window, order, par, plot, status, use_tool }
+import test_tabs { BrowserTab, css, open_tab }
+import ./screen {
+  Drawn, drawn, listed, make_from, open_window, order, outline_row, par, plot, status, use_tool,
+}
 
 with test_tabs
 
@@ -13,6 +15,19 @@ test "the editor opens on the starting position, and leaves the inning as it was
   use_tool(tab, "Fence", [(1, 1)])
   tab.click("Done")
   expect drawn(tab) == played and tab.is_visible("1 command left")
+}
+
+fn shadow_radius(tab: BrowserTab) -> Text? { tab.attribute(css("#mark .shadow"), "r") }
+
+test "the ball's shadow grows as it falls, and is at its smallest in the editor" {
+  tab = open_tab("/")
+  expect shadow_radius(tab) == "12"
+  order(tab, 3, "right 1")
+  expect shadow_radius(tab) == "22"
+  tab.click("Make a puzzle")
+  expect shadow_radius(tab) == "12"
+  tab.click("Done")
+  expect shadow_radius(tab) == "22"
 }
 
 test "each tool changes the field, and Undo takes back each change" {
@@ -78,6 +93,20 @@ test "an edit that breaks a rule is refused with its reason, and changes nothing
     expect status(tab).starts_with("Not allowed. {reason}")
     expect drawn(tab) == before and tab.is_disabled("Undo")
   }
+}
+
+test "the Guide tool works through the outline, and refuses a circle there too" {
+  tab = open_tab("/")
+  make_from(tab, 1)
+  tab.click("Guide")
+  tab.click(outline_row(5))
+  expect status(tab) == "Pick a guide for the tuba."
+  tab.click(outline_row(4))
+  expect drawn(tab).guides == "2>1 3>1 4>2 5>4" and par(tab) == "Par 1"
+  tab.click(outline_row(2))
+  tab.click(outline_row(5))
+  expect status(tab).starts_with("Not allowed. Guides can't go round in a circle")
+  expect drawn(tab).guides == "2>1 3>1 4>2 5>4"
 }
 
 test "a drag moves a piece with any tool, or sets a guide, and can be called off" {
