@@ -93,7 +93,7 @@ fn start(design: Design) {
     return
   }
 
-  shelf.add(made.id, made.design())
+  shelf.add_if_missing(made.id, made.design())
   if workshop.is_open or (session.inning, session.game.commands) != before {
     @notice = "That link's puzzle is waiting in My puzzles."
   } else {

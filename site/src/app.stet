@@ -1,6 +1,5 @@
 // Catch It in the Tuba. This file lays out the page.
 import widgets/dialog
-import widgets/toasts { ToastList }
 import ./address
 import ./caption { Caption }
 import ./dugout { Briefing, Commands }
@@ -11,6 +10,7 @@ import ./lobby { Lobby }
 import ./masthead { Masthead }
 import ./music
 import ./play { Play }
+import ./save_warning { SaveWarning }
 import ./scoreboard { Scoreboard }
 import ./scorecard { MadeCard, Scorecard }
 import ./scores
@@ -32,7 +32,13 @@ claim before shelf.remove(_) { dialog.confirm returned true }
 // There's no other way to score, and all else that's saved is made puzzles and the choice of sound.
 claim never uses Scorecard.score except [scores.record]
 claim never uses MadeCard.score except [scores.record]
-claim never uses Storage.set except [scores.record, shelf.keep, shelf.remove, music.toggle]
+
+claim never uses Storage.set except [
+  scores.record,
+  shelf.add_or_replace,
+  shelf.remove,
+  music.toggle,
+]
 
 view Page() {
   <main class="dark" on.keydown={press(event)}>
@@ -65,7 +71,7 @@ view Page() {
         <Lineup/>
       }
     </div>
-    <ToastList role={if shelf.is_warning { "alert" } else { "region" }}/>
+    <SaveWarning/>
   </main>
 }
 

@@ -170,6 +170,21 @@ test "with no room to save, the page says so, and the work can still be played" 
   expect drawn(tab).ring == (8, 6)
 }
 
+test "the warning shows once for any failed saves, and comes back with the next after OK" {
+  tab = open_tab("/")
+  tab.set_storage_full(true)
+  make_long_puzzle(tab, "Homeless")
+  for column in [1, 2] {
+    expect tab.has_text(role(:alert), "Your changes couldn't be saved on this device.")
+    tab.click("OK")
+    wait(1s)
+    expect not tab.is_visible(role(:alert)) and not tab.is_visible("OK")
+    use_tool(tab, "Fence", [(column, 1), (column, 7)])
+  }
+
+  expect tab.count(css("button", text: "OK")) == 1
+}
+
 test "work that there was no room for outlasts another tab's save, and goes with the next one" {
   (tab, other) = (open_tab("/"), open_tab("/"))
   tab.set_storage_full(true)

@@ -3,62 +3,63 @@
 import json { Json }
 import storage
 import uuid
-import widgets/toasts
 import ./design { Design }
 import ./packing { pack, unpack }
 
 const prefix = "my-puzzles/"
 
 // Earlier versions kept one list, of packed puzzles by id. It's only written to take one out.
-data Shelf { packed: Map<Text, Text> = Map() }
-Shelf is Json
+data OldList { packed: Map<Text, Text> = Map() }
+OldList is Json
 
+// How many times another tab has changed the shelf.
 pub var outside_changes = 0
 
-live old_list = storage.slot("my-puzzles", Shelf {}, on.outside_change: @outside_changes += 1)
+// How many saves in a row the browser has refused. It's 0 whenever everything is saved.
+pub var failed_saves = 0
 
+// The packed puzzles that have keys of their own, by id.
 var stored = read_stored()
 
 // Those that the browser wouldn't take last until the page is closed, and go with the next save.
 var unsaved = Map<Text, Text>()
-pub live is_warning = warn.running
 
-live other_tabs = storage.watch(prefix, on.outside_change: {
+live old_list = storage.slot("my-puzzles", OldList {}, on.outside_change: @outside_changes += 1)
+
+// Nothing reads this. Declaring it is what keeps `stored` up to date with other tabs.
+live listener = storage.watch(prefix, on.outside_change: {
   @stored = read_stored()
   @outside_changes += 1
 })
 
-live packed: Map<Text, Text> = {
-  var all = @old_list.value.packed
-  for id, word in @stored { all[id] = word }
-  for id, word in @unsaved { all[id] = word }
-  all
-}
-
-pub live ids: List<Text> = @packed.keys()
+pub live ids: List<Text> =
+  Set.of(@old_list.value.packed.keys() + @stored.keys() + @unsaved.keys()).keys()
 
 // Ids sort by age, so puzzles with the same title are listed in the order that they were made.
 pub fn new_id() -> Text { "{uuid.v7(Clock.now(), Random.bytes(16))}" }
 
 // Returns none if there's no such puzzle, or it's damaged.
 pub fn find(id: Str) -> Design? {
-  unpack(try @packed.get(id)) catch _ { return none }
-}
-
-pub fn keep(id: Str, design: Design) {
-  @unsaved[id] = pack(design)
-  save()
-}
-
-// Keeps a puzzle, unless there's one under this id already.
-pub fn add(id: Str, design: Design) {
-  if find(id) is none { keep(id, design) }
+  // The newest copy wins: unsaved work, then the puzzle's own key, and only then the old list.
+  packed = @unsaved.get(id) else @stored.get(id) else try @old_list.value.packed.get(id)
+  unpack(packed) catch _ { return none }
 }
 
 // The id of a puzzle with this layout, and with this title too if there is one. Otherwise it's new.
 pub fn id_for(design: Design) -> Text {
   alike = @ids.filter(id => find(id)?.layout.chart() == design.layout.chart())
-  alike.min_by(id => find(id)?.title != design.title) else new_id()
+  namesake = alike.first_where(id => find(id)?.title == design.title)
+  namesake else alike.first() else new_id()
+}
+
+pub fn add_or_replace(id: Str, design: Design) {
+  @unsaved[id] = pack(design)
+  write_unsaved()
+}
+
+// A puzzle that's damaged counts as missing.
+pub fn add_if_missing(id: Str, design: Design) {
+  if find(id) is none { add_or_replace(id, design) }
 }
 
 pub fn remove(id: Str) {
@@ -68,20 +69,13 @@ pub fn remove(id: Str) {
 
   _ = Storage.set(:local, prefix + id, none)
   @unsaved.retain((other, _) => other != id)
-  save()
+  write_unsaved()
 }
 
-fn save() {
-  @unsaved.retain((id, word) => not Storage.set(:local, prefix + id, word))
+fn write_unsaved() {
+  @unsaved.retain((id, packed) => not Storage.set(:local, prefix + id, packed))
   @stored = read_stored()
-  if @unsaved.is_empty() { warn.stop() } else { warn() }
-}
-
-action warn() {
-  skip if running
-
-  words = "Your changes couldn't be saved on this device."
-  _ = await toasts.show_with_button(words, "OK", kind: :error, duration: 0s)
+  @failed_saves = if @unsaved.is_empty() { 0 } else { @failed_saves + 1 }
 }
 
 fn read_stored() -> Map<Text, Text> {

@@ -4,7 +4,10 @@ import test_tabs { css, wait }
 import ./commentary { describe_command }
 import ./innings { puzzles }
 import ./march
-import ./screen { Hand, choose_inning, handle, middle, open_window, order, outline_row, picked, press_all, scrolled, status, watch }
+import ./screen {
+  Hand, choose_inning, handle, middle, open_window, order, outline_row, picked, press_all, scrolled,
+  status, watch,
+}
 
 with test_tabs
 

@@ -18,7 +18,7 @@ pub fn make_puzzle() {
 
 // Edits the puzzle that's kept under this id. If there's none, `design` is kept there first.
 pub fn edit_puzzle(id: Str, design: Design) {
-  shelf.add(id, design)
+  shelf.add_if_missing(id, design)
   open_editor(id, shelf.find(id) else design)
 }
 

@@ -59,7 +59,7 @@ pub view Advice(draft: Draft) {
         class="primary"
         disabled={made is none}
         on.click={
-          workshop.add_to_shelf()
+          workshop.shelve_if_missing()
           usher.play_puzzle(made else return)
         }
       >
@@ -107,7 +107,7 @@ pub view Toolbox(draft: Draft) {
       <ShareButton
         class="panel"
         made={umpire.playable(draft.id, draft.design)}
-        on.click={workshop.add_to_shelf()}
+        on.click={workshop.shelve_if_missing()}
       >
         <Icon name={icons.share_2}/>
         "Share"

@@ -109,20 +109,20 @@ pub fn apply(change: Change) {
     return
   }
 
-  save()
+  overwrite_if_edited()
 }
 
 pub fn follow_nearest() {
   let_go()
   edit current = @draft else return
   @remark = :guides_changed(current.follow_nearest())
-  save()
+  overwrite_if_edited()
 }
 
 pub fn undo_change() {
   let_go()
   if edit @draft is some(current) { current.undo() }
-  save()
+  overwrite_if_edited()
 }
 
 pub fn retitle(typed: Str) {
@@ -133,14 +133,17 @@ pub fn retitle(typed: Str) {
   }
 
   if edit @draft is some(current) { current.retitle(title) }
-  save()
+  overwrite_if_edited()
 }
 
 // A new puzzle that's played or shared joins My puzzles, even if it hasn't been edited.
-pub fn add_to_shelf() {
-  if @draft is some(current) { shelf.add(current.id, current.design) }
+pub fn shelve_if_missing() {
+  if @draft is some(current) { shelf.add_if_missing(current.id, current.design) }
 }
 
-fn save() {
-  if @draft is some(current) and current.is_edited { shelf.keep(current.id, current.design) }
+// Once a draft has been edited, it replaces whatever My puzzles has under its id.
+fn overwrite_if_edited() {
+  if @draft is some(current) and current.is_edited {
+    shelf.add_or_replace(current.id, current.design)
+  }
 }
