@@ -3,8 +3,9 @@
 import browser
 import router
 import ./challenge { Made }
-import ./commentary { no_worker_words }
 import ./design { Design }
+import ./march { Command }
+import ./notice { Notice }
 import ./packing { pack, unpack }
 import ./session
 import ./shelf
@@ -12,8 +13,13 @@ import ./umpire
 import ./usher
 import ./workshop
 
-// Why a link didn't start its puzzle.
-pub var notice: Text? = none
+// Where an address leads. One that leads nowhere gets the innings, and a notice that says why.
+type Destination = innings | editor(id: Text, design: Design) | link(Design) | nowhere(Notice)
+
+// A player has moved on if any of this changes.
+data Whereabouts { is_editing: Bool, inning: Size?, commands: List<Command> }
+
+pub var notice: Notice? = none
 pub live is_thinking = open.running
 
 // How many times the address has been changed from outside, as by pasting a link.
@@ -47,56 +53,59 @@ task update {
   if @on_show != "/" or not router.fragment().is_empty() { router.replace(@on_show) }
 }
 
+fn destination_of(fragment: Str) -> Destination {
+  if fragment.is_empty() { return :innings }
+  if fragment.strip_prefix("edit=") is some(id) {
+    if shelf.find(id) is some(design) { return :editor(id, design) }
+    return :nowhere(if shelf.ids.has(id) { :kept_but_damaged } else { :not_kept })
+  }
+
+  packed = fragment.strip_prefix("puzzle=") else return :nowhere(:bad_link(:unreadable))
+  design = unpack(packed) catch damage { return :nowhere(:bad_link(damage)) }
+  :link(design)
+}
+
 action open(fragment: Text) {
   restart if running
 
   dismiss()
   @arrivals += 1
-  to_edit = fragment.strip_prefix("edit=")
-  if to_edit is some(id) and shelf.find(id) is some(design) { return usher.edit_puzzle(id, design) }
-
-  workshop.close()
-  session.return_to_innings()
-  if fragment.is_empty() { return }
-  if to_edit is some(id) {
-    @notice = if shelf.ids.has(id) {
-      "That address is for editing a saved puzzle that can't be read."
-    } else {
-      "That address is for editing a puzzle that isn't kept in this browser. "
-        + "In the editor, Share gives a link that anyone can play."
+  match destination_of(fragment) {
+    :innings => usher.return_to_innings()
+    :editor(id, design) => usher.edit_puzzle(id, design)
+    :link(design) => {
+      usher.return_to_innings()
+      await start(design)
     }
-
-    return
-  }
-
-  design = unpack(fragment.strip_prefix("puzzle=") else "") catch damage {
-    @notice = match damage {
-      :unreadable => "That link can't be read. It may have been cut short."
-      :breaks(fault) => "That link's puzzle breaks a rule. {fault.words}"
+    :nowhere(reason) => {
+      usher.return_to_innings()
+      @notice = reason
     }
-
-    return
   }
-
-  await start(design)
 }
 
+// The page goes on while a link's par is worked out, and a player who moves on isn't pulled back.
 fn start(design: Design) {
-  before = (session.inning, session.game.commands)
+  before = whereabouts()
   verdict = await umpire.judge(design.layout) else {
-    @notice = no_worker_words
+    @notice = :no_worker
     return
   }
 
   made = Made.of(shelf.id_for(design), design.title, verdict) else {
-    @notice = "That link's puzzle has no catch in four commands or fewer, so it can't be played."
+    @notice = :no_par
     return
   }
 
   shelf.add_if_missing(made.id, made.design())
-  if workshop.is_open or (session.inning, session.game.commands) != before {
-    @notice = "That link's puzzle is waiting in My puzzles."
-  } else {
-    usher.play_puzzle(made)
+  has_moved_on = whereabouts() != before
+  if has_moved_on { @notice = :waiting } else { usher.play_puzzle(made) }
+}
+
+fn whereabouts() -> Whereabouts {
+  Whereabouts {
+    is_editing: workshop.is_open,
+    inning: session.inning,
+    commands: session.game.commands,
   }
 }

@@ -44,9 +44,9 @@ view Link(name: Str, link: Str, on.close) {
 pub view LinkNotice() {
   if address.is_thinking {
     <div class="notice" role="status"><p>"Thinking about that link's puzzle…"</p></div>
-  } else if address.notice is some(words) {
+  } else if address.notice is some(notice) {
     <div class="notice">
-      <p role="alert">{words}</p>
+      <p role="alert">{notice.words()}</p>
       <button class="ghost icon small" aria-label="Dismiss" on.click={address.dismiss()}>
         <Icon name={icons.x}/>
       </button>

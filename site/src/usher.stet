@@ -11,6 +11,11 @@ pub fn go_to_inning(inning: Size) {
   session.go_to(inning)
 }
 
+pub fn return_to_innings() {
+  workshop.close()
+  session.return_to_innings()
+}
+
 pub fn make_puzzle() {
   layout = workshop.draft?.design.layout else session.challenge.layout()
   open_editor(shelf.new_id(), Design { title: "", layout })
@@ -31,6 +36,9 @@ fn open_editor(id: Str, design: Design) {
 pub fn play_puzzle(made: Made) {
   workshop.close()
   session.begin(:made(made))
+
+  // `focus.to_field` acts at once, when the field may still be the editor's, or be behind My
+  // puzzles. This waits until the game is drawn.
   Window.focus("field")
 }
 
