@@ -1,4 +1,4 @@
-// The home run, and the mark where it will land.
+// The home run, on its way down to the mark.
 import ./game { Game, Outcome }
 import ./point { Point, field_width, middle_of }
 
@@ -8,20 +8,10 @@ fn along_arc(mark: Point, fraction: F64) -> Point {
   Point { x: start_x + (mark.x - start_x) * fraction, y: 105.0 * fraction.pow(2.5) - 214.0 }
 }
 
-fn fallen(game: Game, commands: Int) -> F64 { F64(commands) / F64(game.allowance) }
+// How far the ball has come, from 0 to 1.
+pub fn fallen(game: Game) -> F64 { fallen_after(game, game.commands.size) }
 
-// The ball's shadow grows as it falls.
-pub view Mark(game: Game) {
-  at = middle_of(game.mark)
-  radius = 12.0 + 20.0 * fallen(game, game.commands.size)
-
-  <g id="mark" transform="translate({at.x} {at.y})" aria-hidden="true">
-    <circle class="ripple" r="40"/>
-    <circle class="ring" r="40"/>
-    <path class="cross" d="M-48 0h18M30 0h18M0-48v18M0 30v18"/>
-    <circle class="shadow" r={radius}/>
-  </g>
-}
+fn fallen_after(game: Game, commands: Int) -> F64 { F64(commands) / F64(game.allowance) }
 
 pub view Flight(game: Game) {
   mark = middle_of(game.mark)
@@ -30,7 +20,7 @@ pub view Flight(game: Game) {
   <g aria-hidden="true">
     <polyline class="flight" points="{arc.join(" ")} {mark.x},{mark.y - 50.0}"/>
     for command in game.commands.size + 1..=game.allowance {
-      stop = along_arc(mark, fallen(game, command))
+      stop = along_arc(mark, fallen_after(game, command))
       <circle class="stop" cx={stop.x} cy={stop.y} r="7"/>
     }
   </g>
@@ -39,7 +29,7 @@ pub view Flight(game: Game) {
 pub view Ball(game: Game, outcome: Outcome) {
   mark = middle_of(game.mark)
   at = match outcome {
-    :in_play => along_arc(mark, fallen(game, game.commands.size))
+    :in_play => along_arc(mark, fallen(game))
     :caught => mark.plus(10.0, -58.0)
     // It bounces off the hat of anyone else who's standing there.
     :dropped => if game.band.squares.has(game.mark) { mark.plus(-38.0, 28.0) } else { mark }

@@ -1,8 +1,9 @@
-// The strip under the field, which says what's happening and what to do next.
+// A game's caption, which says what's happening and what to do next.
 import browser
 import ./commentary { describe_march, describe_selection, no_worker_words }
 import ./scores
 import ./session
+import ./strip { Strip }
 
 pub view Caption() {
   <Strip>
@@ -16,13 +17,6 @@ pub view Caption() {
     }
     view button() { <NextStep/> }
   </Strip>
-}
-
-pub view Strip(children: view(), button: view()) {
-  <div class="caption">
-    <p role="status">children()</p>
-    button()
-  </div>
 }
 
 view NextStep() {

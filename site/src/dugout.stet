@@ -2,10 +2,9 @@
 import icons { Icon }
 import ./commentary { describe_command }
 import ./innings { puzzles }
-import ./scoreboard { Award }
 import ./session
 import ./share { ShareButton }
-import ./umpire { Par }
+import ./standing { Standing }
 import ./usher
 
 pub view Briefing() {
@@ -18,9 +17,7 @@ pub view Briefing() {
         <p class="tip">{puzzle.tip}</p>
       }
       :made(made) => {
-        <p class="eyebrow">
-          "Made puzzle · " <Par layout={made.verdict.layout}/> <Award layout={made.verdict.layout}/>
-        </p>
+        <p class="eyebrow">"Made puzzle · " <Standing layout={made.verdict.layout}/></p>
         <h2>{made.design().name()}</h2>
         <div class="buttons">
           <button on.click={usher.edit_puzzle(made.id, made.design())}>

@@ -4,10 +4,10 @@ import icons { Icon }
 import extra/data_table
 import widgets/dialog { Dialog }
 import ./design { Design }
-import ./scoreboard { Award }
 import ./share { ShareButton }
 import ./shelf
-import ./umpire { Par }
+import ./standing { Standing }
+import ./umpire
 import ./usher
 
 data Row { id: Text, title: Text }
@@ -46,7 +46,7 @@ view Cell(row: Row, field: Str, on.leave) {
   match field {
     "title" => <span class="title">{row.title}</span>
     "par" => if @design is some(design) {
-      <span class="standing"><Par layout={design.layout}/><Award layout={design.layout}/></span>
+      <span class="standing"><Standing layout={design.layout}/></span>
     }
     else => <div class="actions">
       if @design is some(design) {

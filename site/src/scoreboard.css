@@ -26,5 +26,3 @@ button[aria-current] { background: var(--brass); color: var(--ink) }
 .medal { border-radius: 3px; background: #09211d; color: var(--chalk); line-height: 1.5rem }
 .medal-unplayed { color: #6c9a90 }
 .medal-at_par { color: var(--brass) }
-.award { margin-inline-start: 0.5em; font-size: 1rem; line-height: 1 }
-.award.medal-caught { color: var(--chalk) }

@@ -1,8 +1,6 @@
 // A line score, with a button for each inning.
-import ./layout { Layout }
 import ./scores
 import ./session
-import ./umpire
 import ./usher
 import ./workshop
 
@@ -20,13 +18,4 @@ pub view Scoreboard() {
       </button>
     }
   </nav>
-}
-
-// The medal that a made puzzle has won, if any.
-pub view Award(layout: Layout) {
-  medal = scores.made_card.medal(umpire.verdict_on(layout) else return)
-
-  if medal != :unplayed {
-    <span class="award medal-{medal.name}" role="img" aria-label={medal.words}>{medal.mark}</span>
-  }
 }

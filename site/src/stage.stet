@@ -1,12 +1,14 @@
-// The picture of the stadium, with its layers in order.
-import ./ball { Ball, Flight, Mark }
+// The picture of a game, with its layers in order.
+import ./ball { Ball, Flight, fallen }
 import ./controls { Controls }
 import ./fanfare { Banner, Confetti }
 import ./formation { Formation }
+import ./mark { Mark }
 import ./obstacles { Obstacles }
 import ./parade
+import ./picture { Picture }
 import ./plan { Branch, Ghosts, Trails }
-import ./point { middle_of, picture_height, picture_left, picture_top, picture_width }
+import ./point { middle_of }
 import ./pose
 import ./scenery { Scenery }
 import ./session
@@ -21,7 +23,7 @@ pub view Stage() {
 
   <Picture aria-label="The field" on.keydown.enter.prevent={session.confirm()}>
     <Scenery is_cheering={session.outcome == :caught}/>
-    <Mark game={game}/>
+    <Mark square={game.mark} fallen={fallen(game)}/>
     if session.outcome == :in_play { <Flight game={game}/> }
     if session.selected is some(head) { <Branch band={game.band} head={head}/> }
     if session.preview is some(forecast) { <Trails forecast={forecast}/> }
@@ -39,10 +41,4 @@ pub view Stage() {
     if not parade.is_marching { <Controls/> }
     if session.preview is some(forecast) { <Ghosts forecast={forecast} tuba={game.tuba}/> }
   </Picture>
-}
-
-pub view Picture(children: view(), ...div) {
-  <div id="field" role="group" tabindex="0" ...>
-    <svg viewBox="{picture_left} {picture_top} {picture_width} {picture_height}">children()</svg>
-  </div>
 }

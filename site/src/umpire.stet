@@ -1,7 +1,6 @@
 // Works out the par of made puzzles, in workers, so that the page goes on answering.
 import worker
 import ./challenge { Made }
-import ./commentary { no_worker_words }
 import ./design { Design }
 import ./layout { Layout }
 import ./verdict { Verdict, Verdicts }
@@ -22,26 +21,4 @@ pub fn judge(layout: Layout) -> Verdict? {
   found = await worker.run(() => Verdict(layout))
   if found is some(verdict) { @verdicts.add(verdict) }
   found
-}
-
-// A layout's par, in words. The search stops if the layout changes, or this is no longer drawn.
-pub view Par(layout: Layout) {
-  live chart = layout.chart()
-
-  task search {
-    restart on @chart
-
-    _ = await judge(layout)
-  }
-
-  <span class="par">
-    match verdict_on(layout) {
-      some(verdict) => if verdict.par() is some(par) {
-        "Par {par}"
-      } else {
-        "No catch in four commands or fewer"
-      }
-      none => if search.running { "Thinking…" } else { "{no_worker_words}" }
-    }
-  </span>
 }

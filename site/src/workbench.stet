@@ -1,16 +1,16 @@
 // The editor's panels: the title, the tools, and the caption that says how to use them.
 import icons { Icon }
-import ./caption { Strip }
 import ./change { piece_at }
 import ./design { Design }
 import ./draft { Draft }
 import ./editor_keys
-import ./lineup { Outline }
+import ./outline { Outline }
 import ./roster { mention }
-import ./scoreboard { Award }
 import ./share { ShareButton }
+import ./standing { Standing }
+import ./strip { Strip }
 import ./tool { Tool }
-import ./umpire { Par }
+import ./umpire
 import ./usher
 import ./workshop
 
@@ -23,9 +23,7 @@ pub view Heading(design: Design) {
       value="{design.title}"
       on.input={workshop.retitle(value)}
     />
-    <p class="verdict" role="status">
-      <Par layout={design.layout}/><Award layout={design.layout}/>
-    </p>
+    <p class="verdict" role="status"><Standing layout={design.layout}/></p>
   </section>
 }
 

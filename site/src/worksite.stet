@@ -1,16 +1,16 @@
 // The field as the editor shows it, on which every square takes presses.
-import ./ball { Mark }
 import ./change { piece_at }
 import ./editor_keys
 import ./formation { Formation }
 import ./grid { Square, column_count, row_count, square_at }
 import ./layout { Layout }
+import ./mark { Mark }
 import ./obstacles { Obstacles }
+import ./picture { Picture }
 import ./point { middle_of }
 import ./pose
 import ./roster { mention }
 import ./scenery { Scenery }
-import ./stage { Picture }
 import ./workshop
 
 pub view Worksite(layout: Layout) {
@@ -20,7 +20,7 @@ pub view Worksite(layout: Layout) {
     on.keydown={editor_keys.press_on_field(event, layout)}
   >
     <Scenery is_cheering={false}/>
-    <Mark game={layout.start(1)}/>
+    <Mark square={layout.mark}/>
     if workshop.anchor is some(from) { <Tether from={from}/> }
     <Obstacles field={layout.band.field}/>
     <Formation poses={pose.standing(layout.band)} tuba={layout.tuba} preview={none}/>
