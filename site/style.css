@@ -32,6 +32,10 @@ body, main.dark {
   text-transform: uppercase;
 }
 
+/* The buttons beside the field. */
+button.panel { background: var(--panel) }
+button.panel:hover:enabled { background: #323d78 }
+
 dialog {
   --background: var(--panel);
   --card: var(--panel);

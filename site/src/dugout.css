@@ -29,5 +29,3 @@ li {
 li.given { border: none; background: var(--panel); color: var(--chalk) }
 
 .buttons { display: grid; grid-template-columns: repeat(3, 1fr); gap: 0.4rem }
-button { background: var(--panel) }
-button:hover:enabled { background: #323d78 }

@@ -20,7 +20,7 @@ pub view Briefing() {
         <p class="eyebrow">"Made puzzle · " <Standing layout={made.verdict.layout}/></p>
         <h2>{made.design().name()}</h2>
         <div class="buttons">
-          <button on.click={usher.edit_puzzle(made.id, made.design())}>
+          <button class="panel" on.click={usher.edit_puzzle(made.id, made.design())}>
             <Icon name={icons.pencil}/>
             "Edit"
           </button>
@@ -46,15 +46,15 @@ pub view Commands() {
       }
     </ol>
     <div class="buttons">
-      <button disabled={not session.can_undo} on.click={session.undo_command()}>
+      <button class="panel" disabled={not session.can_undo} on.click={session.undo_command()}>
         <Icon name={icons.undo_2}/>
         "Undo"
       </button>
-      <button disabled={not session.can_undo} on.click={session.start_over()}>
+      <button class="panel" disabled={not session.can_undo} on.click={session.start_over()}>
         <Icon name={icons.rotate_ccw}/>
         "Restart"
       </button>
-      <button disabled={game.outcome() != :in_play} on.click={session.ask_for_hint()}>
+      <button class="panel" disabled={game.outcome() != :in_play} on.click={session.ask_for_hint()}>
         <Icon name={icons.lightbulb}/>
         "Hint"
       </button>

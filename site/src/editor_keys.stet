@@ -1,5 +1,6 @@
 // The keyboard, while the editor is open.
 import widgets/shortcuts { Command }
+import ./common_keys { undo_key, unlisted_keys }
 import ./focus
 import ./grid { Direction }
 import ./layout { Layout }
@@ -28,7 +29,7 @@ pub const general: List<Command<Shortcut>> = Tool.all.map(tool => Command {
   + [
     Command { id: Shortcut.follow_nearest, label: "Follow nearest", keys: follow_nearest_letter },
     Command { id: Shortcut.let_go, label: "Let go", keys: "escape" },
-    Command { id: Shortcut.undo, label: "Undo", keys: "u" },
+    undo_key(Shortcut.undo),
   ]
 
 // These have other jobs when the focus is anywhere else.
@@ -45,11 +46,8 @@ const on_field: List<Command<Shortcut>> = Direction.all.map(way => Command {
   ]
 
 pub fn press(event: KeyEvent, layout: Layout) {
-  var commands = general + [Command { id: Shortcut.undo, label: "Undo", keys: "mod+z" }]
-  for musician in 0..layout.band.size() {
-    commands.push(Command { id: :find(musician), label: "Find", keys: "{musician + 1}" })
-  }
-
+  commands =
+    general + unlisted_keys(Shortcut.undo, layout.band.size(), musician => Shortcut.find(musician))
   shortcut = @listener.press(event, commands) else return
 
   // A key that's held down would replace the caption's count, and could add changes to undo.

@@ -1,6 +1,7 @@
-// The keyboard.
+// The keyboard, during a game.
 import widgets/shortcuts { Command }
 import ./aiming
+import ./common_keys { undo_key, unlisted_keys }
 import ./focus
 import ./grid { Direction }
 import ./session
@@ -12,16 +13,14 @@ var listener = shortcuts.Listener()
 // These always apply.
 pub const general: List<Command<Shortcut>> = [
   Command { id: :let_go, label: "Let go of a musician", keys: "escape" },
-  Command { id: :undo, label: "Undo", keys: "u" },
+  undo_key(Shortcut.undo),
   Command { id: :restart, label: "Restart", keys: "r" },
   Command { id: :hint, label: "Hint", keys: "h" },
 ]
 
 fn available() -> List<Command<Shortcut>> {
-  var commands = general + [Command { id: Shortcut.undo, label: "Undo", keys: "mod+z" }]
-  for musician in 0..session.game.band.size() {
-    commands.push(Command { id: :pick(musician), label: "Pick", keys: "{musician + 1}" })
-  }
+  var commands = general
+    + unlisted_keys(Shortcut.undo, session.game.band.size(), musician => Shortcut.pick(musician))
 
   // With nobody selected, the arrows are left to scroll the page.
   if session.selected is not none {

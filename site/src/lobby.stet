@@ -8,11 +8,11 @@ pub view Lobby() {
   var shows_library = false
 
   <div class="lobby">
-    <button class="small" on.click={usher.make_puzzle()}>
+    <button class="panel small" on.click={usher.make_puzzle()}>
       <Icon name={icons.plus}/>
       "Make a puzzle"
     </button>
-    <button class="small" on.click={@shows_library = true}>
+    <button class="panel small" on.click={@shows_library = true}>
       <Icon name={icons.library}/>
       "My puzzles"
     </button>

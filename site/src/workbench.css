@@ -10,9 +10,6 @@ input {
   font: 700 1.15rem var(--font-sans);
 }
 
-section button { background: var(--panel) }
-section button:hover:enabled { background: #323d78 }
-
 .tools { display: grid; grid-template-columns: repeat(4, minmax(0, 1fr)); gap: 0.4rem }
 .tools button { flex-direction: column; gap: 0.15rem; height: auto; padding: 0.4rem 0; font-size: 0.82rem }
 .tools button[aria-pressed="true"] { background: var(--brass); color: var(--ink) }

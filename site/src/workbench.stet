@@ -74,6 +74,7 @@ pub view Toolbox(draft: Draft) {
     <div class="tools" role="group" aria-label="Tools">
       for tool in Tool.all {
         <button
+          class="panel"
           aria-pressed={workshop.tool == tool}
           aria-keyshortcuts={tool.letter}
           on.click={workshop.choose(tool)}
@@ -84,6 +85,7 @@ pub view Toolbox(draft: Draft) {
       }
     </div>
     <button
+      class="panel"
       aria-keyshortcuts={editor_keys.follow_nearest_letter}
       on.click={workshop.follow_nearest()}
     >
@@ -91,11 +93,12 @@ pub view Toolbox(draft: Draft) {
       "Follow nearest"
     </button>
     <div class="buttons">
-      <button disabled={not draft.can_undo()} on.click={workshop.undo_change()}>
+      <button class="panel" disabled={not draft.can_undo()} on.click={workshop.undo_change()}>
         <Icon name={icons.undo_2}/>
         "Undo"
       </button>
       <button
+        class="panel"
         disabled={band.field.fences.is_empty() and band.field.mascots.is_empty()}
         on.click={workshop.apply(:clear_obstacles)}
       >
@@ -110,7 +113,7 @@ pub view Toolbox(draft: Draft) {
         <Icon name={icons.share_2}/>
         "Share"
       </ShareButton>
-      <button on.click={workshop.close()}><Icon name={icons.check}/>"Done"</button>
+      <button class="panel" on.click={workshop.close()}><Icon name={icons.check}/>"Done"</button>
     </div>
   </section>
   <Outline
