@@ -12,7 +12,7 @@ import ./music
 import ./play { Play }
 import ./save_warning { SaveWarning }
 import ./scoreboard { Scoreboard }
-import ./scorecard { MadeCard, Scorecard }
+import ./scorecard { InningCard, MadeCard }
 import ./scores
 import ./share { LinkNotice }
 import ./shelf
@@ -30,7 +30,7 @@ claim before scores.record(scored) {
 claim before shelf.remove(_) { dialog.confirm returned true }
 
 // There's no other way to score, and all else that's saved is made puzzles and the choice of sound.
-claim never uses Scorecard.score except [scores.record]
+claim never uses InningCard.score except [scores.record]
 claim never uses MadeCard.score except [scores.record]
 
 claim never uses Storage.set except [

@@ -1,12 +1,12 @@
 import ./innings { puzzles }
 
 test "the next inning skips those that are caught, and goes round to any that were missed" {
-  var card = Scorecard {}
-  for inning in [0, 2] { card.record(puzzles[inning].title, 9) }
+  var card = InningCard {}
+  for inning in [0, 2] { keep_lower(edit card.fewest, puzzles[inning].title, 9) }
   expect card.next_uncaught(puzzles[..4], 2) == 3
-  card.record(puzzles[3].title, 9)
+  keep_lower(edit card.fewest, puzzles[3].title, 9)
   expect card.next_uncaught(puzzles[..4], 2) == 1
-  card.record(puzzles[1].title, 9)
+  keep_lower(edit card.fewest, puzzles[1].title, 9)
   expect card.next_uncaught(puzzles[..4], 2) is none
 }
 

@@ -29,7 +29,7 @@ pub live game: Game = @play.game
 pub live outcome: Outcome = if parade.is_marching { :in_play } else { @game.outcome() }
 
 pub live next_inning: Size? = if @inning is some(number) {
-  scores.card.next_uncaught(innings.puzzles, number + 1)
+  scores.inning_card.next_uncaught(innings.puzzles, number + 1)
 } else {
   none
 }
@@ -127,7 +127,7 @@ pub fn return_to_innings() {
 }
 
 fn opening() -> Challenge {
-  :inning(scores.card.next_uncaught(innings.puzzles, 0) else 0)
+  :inning(scores.inning_card.next_uncaught(innings.puzzles, 0) else 0)
 }
 
 pub fn begin(next: Challenge) {
