@@ -43,7 +43,7 @@ test "no caption gives the tuba's number, or calls the wall a fence" (seed: u32,
   game = Game(band, tuba, at(1, 1), 1)
   for musician in 0..band.size() {
     var captions: List<Text> = [describe_selection(game, musician)]
-    for (command, _) in march.options(band, musician) {
+    for command in march.options(band, musician) {
       if musician != tuba { captions.push(describe_march(Forecast(band, command), tuba)) }
     }
 

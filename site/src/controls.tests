@@ -160,7 +160,7 @@ test "on a phone, a finger can pick any bandmate by her number, and use the mark
   game = puzzles[inning - 1].start()
   for musician in 0..game.band.size() {
     if musician == game.tuba { continue }
-    for (command, _) in march.options(game.band, musician) {
+    for command in march.options(game.band, musician) {
       offset =
         (command.direction.across * command.steps, command.direction.downward * command.steps)
       from = game.band.squares[musician]

@@ -9,10 +9,10 @@ test "after any first command, hints lead to a catch if anything does" {
   start = puzzle.start()
   for musician in 0..start.band.size() {
     if musician == start.tuba { continue }
-    for (first, _) in march.options(start.band, musician) {
+    for first in march.options(start.band, musician) {
       var game = copy start
       expect game.give(first) is not none
-      while next_command(game, puzzle.solution()) is some(command) {
+      while (by_the_book(game, puzzle.solution()) else by_search(game)) is some(command) {
         expect game.give(command) is not none
       }
 

@@ -64,7 +64,7 @@ test "keys do the same on whichever dot the mouse was left" {
   tab = open_tab("/")
   tab.set_reduced_motion(true)
   without_mouse = told(tab, keys)
-  for (command, _) in march.options(puzzles[0].start().band, musician) {
+  for command in march.options(puzzles[0].start().band, musician) {
     tab.press("{musician + 1}")
     tab.hover(describe_command(command))
     expect told(tab, keys) == without_mouse

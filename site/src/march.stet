@@ -132,19 +132,19 @@ pub spec fn band_after(start: Band, beats: [Beat], count: Int) -> Band {
   if count == 0 { start } else { beats[count - 1].band }
 }
 
-// The commands that this musician could usefully be given, each with the band that it leads to. One
-// that ends by running her into something only counts if that gives her a different guide.
-pub fn options(start: Band, musician: Size) -> List<(Command, Band)> {
+// The commands that this musician could usefully be given. One that ends by running her into
+// something only counts if that gives her a different guide.
+pub fn options(start: Band, musician: Size) -> List<Command> {
   require musician < start.size()
-  claim every option in result { option.0.musician == musician }
+  claim every command in result { command.musician == musician }
 
-  var found = List<(Command, Band)>()
+  var found = List<Command>()
   for direction in Direction.all {
     var band = copy start
     for steps in 1..=column_count {
       is_blocked = was_blocked(take_beat(edit band, musician, direction), musician)
       if not is_blocked or band.chain.guides[musician] != start.chain.guides[musician] {
-        found.push((Command { musician, direction, steps }, band))
+        found.push(Command { musician, direction, steps })
       }
 
       if is_blocked { break }

@@ -30,6 +30,6 @@ test "a march ends when the commanded musician is blocked, and she adopts a guid
 
 test "running into something is only offered if it changes her guide" {
   band = band_of("1 2 . #\n. # 3")
-  expect options(band, 1).map(((command, _)) => (command.direction, Int(command.steps)))
+  expect options(band, 1).map(command => (command.direction, Int(command.steps)))
     == [(Direction.right, 1), (Direction.right, 2)]
 }

@@ -68,8 +68,7 @@ pub fn Play.select(edit self, musician: Size) {
   @deselect()
   @selected = musician
   if not @game.can_command(musician) { return }
-  @choices =
-    march.options(@game.band, musician).map(((command, _)) => Forecast(@game.band, command))
+  @choices = march.options(@game.band, musician).map(command => Forecast(@game.band, command))
   prove every choice in @choices { choice.command.musician == musician }
 }
 

@@ -16,8 +16,8 @@ test "after any commands and undos, the game is a replay of the commands that st
           command = Command { musician, direction, steps }
           play.select(musician)
           play.aim_at(command)
-          is_offered = play.game.can_command(musician)
-            and march.options(play.game.band, musician).any(option => option.0 == command)
+          is_offered =
+            play.game.can_command(musician) and march.options(play.game.band, musician).has(command)
           expect (play.confirm() is not none) == is_offered
           if is_offered { standing.push(command) }
         }

@@ -123,8 +123,8 @@ test "the options are the rulebook's, and each leads where its command does" (
 ) {
   for size in 1..=9 {
     (band, musician) = (random_band(seed, size), Int(number) % size)
-    options = march.options(band, musician).map(((command, after)) => (command, model_of(after)))
-    expect options == model_of(band).options(musician)
+    options = model_of(band).options(musician)
+    expect march.options(band, musician) == options.map(((command, _)) => command)
     for (command, promised) in options {
       beats = march.march(band, command)
       expect beats.size == command.steps and model_of(beats[beats.size - 1].band) == promised

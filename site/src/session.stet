@@ -91,14 +91,14 @@ pub fn ask_for_hint() {
   deselect()
   match hint.by_the_book(@game, @challenge.solution()) {
     some(command) => suggest(command)
-    none => search_for_hint(@game, @challenge.solution())
+    none => search_for_hint(@game)
   }
 }
 
-action search_for_hint(position: Game, solution: List<Command>) {
+action search_for_hint(position: Game) {
   restart if running
 
-  match await worker.run(() => hint.next_command(position, solution)) {
+  match await worker.run(() => hint.by_search(position)) {
     some(some(command)) => suggest(command)
     some(none) => @setback = :no_way
     none => @setback = :no_worker

@@ -42,7 +42,7 @@ test "up to four commands, the search finds the fewest, and the page offers each
   expect not can_catch(game, found.map(commands => commands.size - 1) else 4)
   way = found else return
   for command in way {
-    expect march.options(game.band, command.musician).any(option => option.0 == command)
+    expect march.options(game.band, command.musician).has(command)
     expect game.give(command) is not none
   }
 

@@ -124,7 +124,7 @@ test "in any window, a drag gives the command that the hand traced, even if the 
     number = scroll_to_someone(hand, height, edit rng)
     options = march.options(game.band, number - 1)
     if number - 1 == game.tuba or options.is_empty() { continue }
-    command = options[rng.below(options.size)].0
+    command = options[rng.below(options.size)]
     (start, size) = (middle(tab, handle(number)), tab.bounding_box(handle(number)).width)
     (way, reach) = (command.direction, F64(command.steps) * size)
     end = start.plus(F64(way.across) * reach, F64(way.downward) * reach)
