@@ -1,8 +1,17 @@
 import ./helpers { at, band_of, guides_of, random_band }
 import ./innings { puzzles }
-import ./layout { chart_of }
 
 fn inning(number: Int) -> Layout { puzzles[number - 1].layout() }
+
+fn layout_of(band: Band, tuba: Size, mark: Square) -> Layout {
+  Layout.of(Chart {
+    squares: band.squares,
+    guides: band.chain.guides,
+    field: band.field,
+    tuba,
+    mark,
+  })
+}
 
 test "changes that break a rule are refused, each with its reason" {
   (first, second, third, fourth, tuba) = (at(6, 4), at(4, 3), at(4, 5), at(2, 2), at(2, 6))
@@ -49,7 +58,7 @@ test "a guide needn't be near or in sight" {
 
 // The guides after Follow nearest, in a band whose tuba is No. 2.
 fn after_following(picture: Str, guides: Str = "") -> Text {
-  before = Layout.of(chart_of(band_of(picture, guides), 1, at(9, 7)))
+  before = layout_of(band_of(picture, guides), 1, at(9, 7))
   guides_of(changed(before, :follow_nearest).band)
 }
 
@@ -221,7 +230,7 @@ test "any changes do just what a plain model of the rules does" (
 test "Follow nearest does what the model does, in any band of two to nine" (seed: u32) {
   for size in 2..=9 {
     band = random_band(seed, size)
-    before = Layout.of(chart_of(band, size - 1, band.squares[leader]))
+    before = layout_of(band, size - 1, band.squares[leader])
     expect model_of(changed(before, :follow_nearest)) == model_of(before).after(:follow_nearest)
   }
 }

@@ -10,10 +10,16 @@ import ./game { Game }
 import ./grid { Direction, Square, column_count, row_count }
 import ./layout { Chart }
 import ./march { Command }
-import ./sketch
+import ./sketch { Sketch }
+
+// Returns none if the sketch can't be read, or breaks a rule of the game.
+pub fn read_band(picture: Str, guides: Str = "") -> Band? {
+  drawn = try Sketch.of(picture, guides)
+  Band.of(drawn.field, drawn.squares, try Chain.of(drawn.guides))
+}
 
 pub fn band_of(picture: Str, guides: Str = "") -> Band {
-  sketch.read_band(picture, guides) else panic("the sketch breaks a rule")
+  read_band(picture, guides) else panic("the sketch breaks a rule")
 }
 
 pub fn at(column: Int, row: Int) -> Square { Square { column: column - 1, row: row - 1 } }

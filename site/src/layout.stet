@@ -84,11 +84,13 @@ pub fn Layout.of(chart: Chart) -> Layout fails Fault {
 pub fn Layout.chart(self) -> Chart {
   claim is_chart_of(result, self)
 
-  chart_of(@band, @tuba, @mark)
-}
-
-pub fn chart_of(band: Band, tuba: Size, mark: Square) -> Chart {
-  Chart { squares: band.squares, guides: band.chain.guides, field: band.field, tuba, mark }
+  Chart {
+    squares: @band.squares,
+    guides: @band.chain.guides,
+    field: @band.field,
+    tuba: @tuba,
+    mark: @mark,
+  }
 }
 
 pub spec fn is_chart_of(chart: Chart, layout: Layout) -> Bool {

@@ -1,9 +1,9 @@
 // A puzzle as it's written down, and the game that starts from it.
 import ./game { Game }
 import ./grid { Direction }
-import ./layout { Layout, chart_of }
+import ./layout { Chart, Layout }
 import ./march { Command, Steps }
-import ./sketch
+import ./sketch { Sketch }
 
 // The ball stays up for this many more commands than the shortest answer needs.
 pub const spare_commands = 1
@@ -28,9 +28,11 @@ pub fn Puzzle.start(self) -> Game {
 }
 
 pub fn Puzzle.layout(self) -> Layout {
-  band = sketch.read_band(@picture, @guides) else panic("a puzzle's band breaks a rule")
+  Sketch { squares, guides, field } =
+    Sketch.of(@picture, @guides) else panic("a puzzle's sketch can't be read")
   [mark] = sketch.find_all(@picture, "*") else panic("a puzzle needs one mark")
-  Layout.of(chart_of(band, @tuba_number - 1, mark)) catch _ { panic("a puzzle breaks a rule") }
+  chart = Chart { squares, guides, field, tuba: @tuba_number - 1, mark }
+  Layout.of(chart) catch _ { panic("a puzzle breaks a rule") }
 }
 
 pub fn Puzzle.solution(self) -> List<Command> {

@@ -1,13 +1,15 @@
-// Reads a band from a sketch of its field, which is how the puzzles and the tests are written.
-import ./band { Band }
-import ./chain { Chain }
+// Reads a sketch of a field, which is how the innings and the tests are written.
+import ./chain { leader }
 import ./field { Field }
 import ./grid { Square, square_at }
 
+// Like a chart, it may break any rule.
+pub data Sketch { squares: List<Square>, guides: List<Size?>, field: Field }
+
 // The picture has a word for each square: a uniform number, `#` for a fence or `M` for a mascot.
 // Any other word is grass. In `guides`, "3>2" means that No. 3 follows No. 2, and anyone who isn't
-// listed follows No. 1, the leader. Returns none if the sketch breaks a rule of the game.
-pub fn read_band(picture: Str, guides: Str = "") -> Band? {
+// listed follows No. 1, the leader. Returns none if the sketch can't be read.
+pub fn Sketch.of(picture: Str, guides: Str) -> Sketch? {
   var squares = List<Square>()
   for number in 1..=9 {
     found = find_all(picture, "{number}")
@@ -16,10 +18,8 @@ pub fn read_band(picture: Str, guides: Str = "") -> Band? {
     squares.push(square)
   }
 
-  if squares.is_empty() { return none }
-  chain = try read_chain(guides, squares.size)
   field = Field { fences: find_all(picture, "#"), mascots: find_all(picture, "M") }
-  Band.of(field, squares, chain)
+  Sketch { guides: try read_guides(guides, squares.size), squares, field }
 }
 
 pub fn find_all(picture: Str, wanted: Str) -> List<Square> {
@@ -33,18 +33,15 @@ pub fn find_all(picture: Str, wanted: Str) -> List<Square> {
   found
 }
 
-fn read_chain(guides: Str, size: Size) -> Chain? {
-  require size > 0
-
-  var chain = Chain(size)
-  for link in guides.words() {
-    (from, some(to)) = link.cut('>') else return none
-    (musician, guide) = (try read_musician(from, size), try read_musician(to, size))
-    if chain.is_in_branch(guide, musician) { return none }
-    chain.assign(musician, guide)
+fn read_guides(written: Str, size: Size) -> List<Size?>? {
+  var guides =
+    List.filled_by(size, musician => if musician == leader { none } else { some(leader) })
+  for pair in written.words() {
+    (follower, some(guide)) = pair.cut('>') else return none
+    guides[try read_musician(follower, size)] = try read_musician(guide, size)
   }
 
-  chain
+  guides
 }
 
 fn read_musician(uniform: Str, size: Size) -> Size? {

@@ -1,4 +1,4 @@
-import ./helpers { at }
+import ./helpers { at, read_band }
 
 test "a sketch gives each musician's square and guide" {
   band = read_band("2 . #\nM 1 3", "3>2") else panic("it's a fair sketch")
