@@ -1,146 +1,150 @@
 # Catch It in the Tuba
 
-A puzzle in twelve innings, and an editor for making more. A home run is dropping toward a marching band, and the tuba player refuses to break formation. Move one musician and everyone who takes their position from her follows. You have a few commands to bring the tuba under the ball.
+This is a puzzle game about moving things that depend on one another. A home run is dropping toward a marching band, and the tuba player refuses to break formation. Move one musician, and everyone who takes their position from her follows. You have a few commands to bring the tuba under the ball.
 
-It's a web page of HTML and SVG, written in Stet. Stet's pages are experimental, and this one has only been tried in Chromium.
+There are twelve puzzles, called innings, and an editor for making your own. The game is a web page of HTML and SVG, written in Stet. Stet's pages are experimental, and this one has only been tried in Chromium.
 
-    stet run --watch    # serves it at http://127.0.0.1:8080
-    stet test           # runs the tests, which need Node 22.15 or later, and Chromium
-    stet test --scripts # runs those in test/ too, on the built site
-    stet prove          # proves the rules
-    stet release        # writes the site to site/dist
+## Make a first catch
+You need Stet, and Node 22.15 or later. Run this in the project's top folder, and open http://127.0.0.1:8080.
 
-## How to play
-Each arrow points from a musician to her guide. Drag a musician in a straight line, or pick her and then a dot. Chalk marks show what a command will do before you give it. End a command with the tuba on the gold ring to make the catch.
+    stet run --watch
 
-In any window, a press picks the musician that it lands on, and a drag gives the command that the hand traced. A dot or a diamond on a bandmate's square sits in the corner by her feet, so her face and her number still pick her. Picking someone, aiming, a hint and the end of a game don't scroll the page while any of the field is in view.
+The page opens at inning 1. Each arrow points from a musician to her guide, the one she follows. The tuba is No. 5, his guide is No. 3, and the ball will land on the gold ring, three squares to his right.
 
-On a keyboard, a number picks a musician, the arrows aim and Enter marches. U undoes, R restarts and H gives a hint. Your best scores, your own puzzles and the choice of sound are kept in the browser, but a half-played inning isn't.
+1. Click No. 3. Dots appear on the squares that she can march to.
+2. Point at the third dot to her right. Chalk marks show where everyone would go, and the caption says "No. 3 marches right 3. That's a catch!"
+3. Click that dot. The tuba goes with her, and the caption says "Caught in 1 command! That's par, and a star."
 
-## The rules
-From the brief:
-- Every musician except the leader has exactly one guide, and following guides never leads in a circle.
-- No two musicians share a square.
-- A musician keeps her offset from her guide. If a fence or a mascot blocks her, she stops and adopts the nearest eligible guide, with ties going to the lower uniform number.
+## Make and share a puzzle
+1. While inning 1 is still on show, press "Make a puzzle". The editor opens on a copy of the current puzzle's starting position.
+2. Type "Bunt" as the title. Press Ring, and click the eighth square from the left in the ring's row. After a moment, the page says "Par 2".
+3. Press Play. March No. 1 left 2, and then No. 3 right 7, to make the catch.
+4. Press Share, and then "Copy link". The link holds the whole puzzle, and opens it for anyone who can reach the site.
 
-Where the brief is silent, this page decides:
-- A command marches anyone but the tuba some squares in one direction, a step at a time. It ends early if she's blocked. A march into an obstacle is only offered if it changes her guide.
-- The wall round the field blocks as a fence does, and so does a bandmate who isn't stepping. A guide who is sent toward her own follower, when that follower has no room, is the one who's blocked.
-- A musician only tries to step when her guide does. So the followers of a blocked musician wait, and keep their guides.
-- A guide is eligible if she's in sight, and isn't one of the chooser's followers, direct or not. Only mascots block sight. Distance and sight are both measured in a straight line between the middles of squares, and a line that only touches a mascot's corner is clear.
-- The old guide is eligible too, and is kept at a new offset if she's still the nearest, or if nobody is eligible.
+An address at 127.0.0.1 only works on your own machine. For links that friends can open, run `stet release`, and put site/dist on a web host.
+
+## The rules of the game
+### The band
+- No. 1 is the leader. Everyone else has exactly one guide, and following guides always ends at the leader, and never circles.
+- No two musicians share a square, and nobody stands on a fence or a mascot.
+
+### A command
+- A command marches anyone but the tuba some squares in one direction, a step at a time. It ends early only if she's blocked, and then at once.
+- Her followers, direct or not, keep their offsets from their guides unless they're blocked. As many of them step as can, and nobody else moves.
+- Fences, mascots and the wall round the field all block, and so does a bandmate who isn't stepping. A guide who is sent toward her own follower, when that follower has no room, is the one who's blocked.
+- A follower only tries to step when her guide does. So the followers of a blocked musician wait, and keep their guides.
+- The ball is caught when a command ends with the tuba on the ring. No command is taken once the ball is down.
+
+### A new guide
+- A blocked musician stops, and adopts the nearest eligible guide. A tie goes to the lower uniform number. Nobody else's guide changes.
+- A guide is eligible if she's in sight, and isn't one of the chooser's followers, direct or not.
+- Only mascots block sight. Distance and sight are measured in a straight line between the middles of squares, and a line that only touches a mascot's corner is clear.
+- The old guide is eligible too. She's kept, at a new offset, if she's still the nearest, or if nobody is eligible.
 - Those who are blocked in the same step choose after it, in uniform order.
+
+### Par, hints and scores
 - Par is the fewest commands that make the catch, and the ball stays up for one more. A catch at par earns a star, with or without hints.
-- Captions always call him "the tuba", and the field's edge "the wall".
+- Only a catch changes a best score, and a worse catch never replaces a better one.
+- A made puzzle's best score belongs to its exact layout, which is everything but the title, and never affects the innings. It outlasts the puzzle, and comes back with the same layout.
+- A search, for par or for a hint, never freezes the page, and its result is dropped if the position has changed. The page says that it's thinking only while a search is under way or waiting its turn.
+- Picking a musician, or letting go of her, calls off the search for a hint.
+- The browser keeps your best scores, your own puzzles and the choice of sound, but not a half-played inning.
 
-## Making your own
-"Make a puzzle" opens an editor on the field, with a copy of the current puzzle's starting position. Each change to the field can be undone. An edit that would break a rule is refused, changes nothing, and says why.
+### The controls
+- Drag a musician in a straight line, or pick her and then a dot. A march into an obstacle shows as a diamond, and is only offered if it changes her guide.
+- On a keyboard, a number picks a musician, the arrows aim and Enter marches. U undoes, R restarts and H gives a hint.
+- In any window, a press picks the musician that it lands on, and a drag gives the command that the hand traced. A dot or a diamond on a bandmate's square sits in the corner by her feet, so her face and her number still pick her.
+- While any of the field is in view, the page doesn't scroll for picking someone, aiming, a hint or the end of a game.
+- Captions always say "the tuba" in place of his number, and call the field's edge "the wall".
 
-Pick a tool and then a square, or drag anything to move it. With the Guide tool, pick a musician and then her guide, or drag from one to the other. On a keyboard, a letter picks a tool, the arrows move the cursor, a number takes it to a musician, and Enter uses the tool. Delete removes, and U undoes.
+## The rules of made puzzles
+### A layout
+- A band has two to nine musicians, numbered from 1 without gaps. The leader is never the tuba.
+- No two obstacles share a square. The ring may lie under any musician but the tuba, and never under a fence or a mascot.
 
-"Follow nearest", or the key A, redraws the guides in one press.
+### The editor
+- Pick a tool and then a square, or drag anything to move it. With the Guide tool, pick a musician and then her guide, or drag from one to the other. That guide needn't be near or in sight.
+- On a keyboard, a letter picks a tool, the arrows move the cursor, a number takes it to a musician, and Enter uses the tool. Delete removes, and U undoes.
+- An edit that would break a rule is refused, changes nothing, and says why.
+- A new musician takes the next number and follows No. 1. When one is removed, her direct followers take her guide, and higher numbers move down by one. The leader and the tuba can't be removed.
+- Each change to the field can be undone. Undo outlasts a game of that puzzle, but not a reload, or a change to it in another tab, which the editor takes up.
+- A title has up to 40 characters, and a blank one shows as "Untitled". Characters are Unicode code points, so some emoji count as several.
+- Par is worked out after each change, up to four commands. If that search can't start, the editor says so, and tries again when the field changes.
+- Only a puzzle with a par can be played or shared, and it plays as an inning does.
 
-From the tickets:
-- A band has two to nine musicians, numbered from 1 without gaps. No. 1 is the leader, and is never the tuba. Neither she nor the tuba can be removed.
-- A new musician takes the next number and follows No. 1. When one is removed, her direct followers take her guide, and higher numbers move down by one.
-- A guide that's set in the editor needn't be near or in sight.
-- Follow nearest has everyone but the leader take the nearest guide in sight, as she would in a game, with ties to the lower number. The tuba chooses, and may be chosen, like anyone else. One who sees nobody keeps her guide.
-- It changes only guides, and the caption says how many. It's one change, which one Undo takes back, and if no guide changes there's nothing to undo.
-- No two musicians or obstacles share a square. The ring may lie under any musician but the tuba, and never under a fence or a mascot.
-- A title has up to 40 characters.
-- Par is worked out after each change, up to four commands. Only a puzzle with a par can be played or shared, and it plays as an inning does.
-- A search, for par or for a hint, never freezes the page. The page says that it's thinking only while one is under way or waiting its turn. Its result is dropped if the position has changed.
-- "My puzzles" keeps them, finished or not. A new puzzle joins it only once its field or title is changed, or it's played or shared.
-- Saving one puzzle never loses another, whatever other tabs are saving. A layout whose link opens in two tabs at the same moment may be listed twice.
-- A best score belongs to the exact layout, which is everything but the title, and never affects the twelve innings.
-- A link holds the whole puzzle. Opening it works out its par afresh, starts it, and adds it to My puzzles unless that layout is there already. One that can't be read, breaks a rule or has no par gets a message and the usual innings, and changes nothing that's saved.
-- The editor's address isn't a link. In a browser that doesn't keep its puzzle, it gets the usual innings and a message that points to Share, and saves nothing.
+### Follow nearest
+- This button, or the key A, has everyone but the leader choose a guide once, in uniform order, as if she were blocked. The tuba chooses, and may be chosen, like anyone else.
+- It changes only guides, and the caption says how many. One Undo takes them all back, and if no guide changes there's nothing to undo.
+- A follower who chooses later may leave, so a second press can change more guides. Holding the key down is one press.
 
-Where the tickets are silent, this page decides:
-- In Follow nearest, as in a game, they choose once each, in uniform order, and pass over their own followers, so guides never circle. A follower who chooses later may leave, so a second press can change more guides. Holding the key down is one press.
-- An edit that's refused or changes nothing doesn't add a new puzzle to My puzzles, and undoing every change doesn't take one out. It's shared as soon as Share shows its link.
-- Every change is saved at once. If the browser won't take it, the page says so, and tries again with the next save. The list is in order of title and then of age, and a blank title shows as "Untitled". A title's characters are Unicode code points, so some emoji count as several.
-- The address names the puzzle that's being edited or played, so a reload comes back to it. If it isn't in My puzzles, a reload of the editor goes back to the innings. Undo outlasts a game of that puzzle, but not a reload, another puzzle in the editor, or a change to it in another tab, which the editor takes up.
-- If the editor's search can't start, it says so, and tries again when the field changes.
-- Par is never saved. My puzzles works it out again after a reload.
-- A best score outlasts its puzzle, and comes back with the same layout.
-- A link to a layout that's there already plays under the link's title, and renames nothing. Edit opens the one that was there.
-- If the player gives a command or leaves the inning while a link is being checked, its puzzle is added but not started.
-- Picking a musician, or letting go, also calls off the search for a hint.
-- A saved puzzle that can't be read or breaks a rule is listed as damaged, and can only be deleted. Its editor's address says that it can't be read.
+### My puzzles
+- "My puzzles" keeps your puzzles, finished or not, in order of title and then of age.
+- A new puzzle joins it only once its field or title is changed, it's played, or Share shows its link. An edit that's refused or changes nothing doesn't add it, and undoing every change doesn't take it out.
+- Every change is saved at once. If the browser won't take it, the page says so, and tries again with the next save.
+- Saving one puzzle never loses another, whatever other tabs are saving.
+- Par is never saved, and is worked out again after a reload.
+- Deleting a puzzle asks first. A saved puzzle that can't be read or breaks a rule is listed as damaged, and can only be deleted.
+
+### Links and addresses
+- Opening a link works out its par afresh, adds it to My puzzles unless that layout is there already, and starts it. If the player gives a command or leaves the inning while the link is being checked, its puzzle is added but not started.
+- A link to a layout that's there already plays under the link's title, and renames nothing. Edit opens the one that was there. A layout whose link opens in two tabs at the same moment may be listed twice.
+- A link that can't be read, breaks a rule or has no par gets a message and the usual innings, and changes nothing that's saved.
+- The address names the puzzle that's being edited or played, so a reload comes back to it. If it isn't in My puzzles, a reload of the editor goes back to the innings.
+- The editor's address isn't a link. In a browser that doesn't keep its puzzle, it gets the usual innings and a message that points to Share, and saves nothing. If its puzzle is damaged, the message says that it can't be read.
 
 ## Limits
 - Opening another puzzle in the editor ends the last one's Undo.
 - A tab that still has a deleted puzzle open can put it back.
 - If a link's search can't start, the link has to be opened again.
-- How long the slowest search takes depends on the machine. The slowest that's been found has taken five or six seconds, and has also taken ten.
-- Two tabs that act within a few milliseconds of each other could lose a score, or bring back a puzzle that was deleted from the old list.
+- How long a search takes depends on the machine. The slowest that's been found has taken five or six seconds, and has also taken ten.
+- Two tabs that act within a few milliseconds of each other could lose a score, or bring back a puzzle that was deleted from the old list, in which earlier versions kept them all.
 
 ## What's proved
-These hold for every band and field. A march is also proved to finish without a crash, given enough stack and memory. The other rules say what's true if the code finishes.
+The proofs hold for every band and field. A march is proved to finish without a crash, given enough stack and memory, and the other proofs say what's true if the code finishes. The names in brackets are the files that hold the claims.
 
-Two gaps are shared. Wherever someone chooses a guide, which squares a mascot hides is only tested. And the proofs are about the game and the puzzle that the page holds: that the controls act on them, and that the page draws and describes them rightly, is only tested.
+They all share two gaps. Wherever someone chooses a guide, which squares a mascot hides is only tested. And the proofs are about the game and the puzzle that the page holds, and not about its controls, its picture or its words.
 
-Always:
-- Everyone but the leader has exactly one guide. Following guides ends at the leader, and never circles (chain.stet).
-- No two musicians share a square, and nobody stands on a fence or a mascot (band.stet).
-
-In each step of a command:
-- Only the commanded musician and her followers move, and by one square. She moves unless she's blocked, and as many of them step as can (band.stet).
-- The blocked are just those who tried to step and didn't, and each has something in front of her (band.stet).
-- Each of them then takes the nearest eligible guide, with ties to the lower number, or keeps hers if there's none. They choose in uniform order (adoption.stet, march.stet).
-- Nobody else's guide changes, and anyone who is neither blocked nor commanded keeps her offset (march.stet).
-
-Over a whole command:
-- Every step keeps those rules, for the musician and the direction that were given. The command ends early only if she's blocked, and then at once (march.stet).
-- She goes where she's sent, or as far as she can. Anyone else who is never blocked keeps her guide and her offset. Those who weren't following her are never moved or given another guide (promises.stet).
-- These rules allow just one outcome, for squares and for guides (one_outcome.stet).
-- The tuba is never given a command, no command is taken once the ball is down, and a catch means that the tuba is on the ring (game.stet).
+In a game:
+- The rules under "The band", "A command" and "A new guide" always hold (chain, band, adoption, march and game).
+- They allow a command just one outcome (one_outcome). The commanded musician goes where she's sent, or as far as she can, and those who weren't following her are never moved or given another guide (promises).
+- The game is the puzzle's start, changed only by the commands that are counted as used. Undo gives it back exactly as it was before the latest command, all the way to the start (play).
+- Marching gives the previewed command, and leaves everyone with the square and the guide that the preview has. With no preview, it does nothing (play).
+- Picking a musician clears the preview and ends any drag. A command or an Undo ends a drag too (play).
+- Scoring does nothing without a catch. With one, it keeps the lower score for that inning's title or that made puzzle's layout, and changes no other (scorecard).
 
 In a made puzzle, whether it's edited, saved or from a link:
-- The rules under "Always" hold, and no two obstacles share a square. There are two to nine musicians, the leader isn't the tuba, and the ring is under neither the tuba nor an obstacle (layout.stet).
-- Par is the fewest commands that make the catch, and there's no par just when four aren't enough (verdict.stet, solver.stet, par.stet). This counts every possible command. That the page offers all the useful ones is only tested.
-- A par that's worked out for one layout is never taken for another's (verdict.stet).
-- Only a puzzle with a par can be played or shared, and it's played from its own layout with par plus one commands (challenge.stet).
-- The text that stands for it, in a link or in storage, reads back as the same title and layout (packing.stet). That the address and storage keep that text is only tested.
+- The rules under "The band" and "A layout" always hold (layout).
+- Its par is the fewest of all possible commands, and it has none just when four aren't enough. A par that's worked out for one layout is never taken for another's (verdict, solver and par).
+- It can't be played or shared without a par, and it's played from its own layout, with one command to spare (challenge).
+- The text that stands for it, in a link or in storage, reads back as the same title and layout (packing).
+- Adding and removing a musician go by the editor's rule, and a refused edit changes nothing (change and draft).
+- Follow nearest is never refused. The guides that it chooses, its count and its Undo go by its rules, and it changes nothing else (change and draft).
 
-In the editor:
-- A new musician takes the next number and follows No. 1. The leader and the tuba are never removed. When anyone else is, her direct followers take her guide, and higher numbers move down by one (change.stet).
-- An edit that's refused changes nothing (draft.stet). Which edits are refused is only tested.
-- Follow nearest is never refused, and changes only guides. Everyone but the leader chooses once, in uniform order, as if she were blocked (change.stet).
-- Follow nearest counts the guides that it changed. If there are any, one Undo gives back the puzzle exactly as it was. If there are none, it adds nothing to undo (draft.stet).
-
-While you play:
-- The game is the puzzle's start, changed only by the commands that are counted as used (play.stet). That each inning starts as it's drawn in innings.stet is only tested.
-- Marching gives the command that's previewed, and leaves everyone with the square and the guide that the preview has. With no preview, it does nothing (play.stet).
-- Picking a musician clears the preview and ends any drag. A command or an Undo ends a drag too (play.stet).
-- Undo gives back the game exactly as it was before the latest command, all the way to the start (play.stet).
-- Only a catch changes a best score. It keeps the lower of the commands used and the old best, for that inning's title or that made puzzle's layout alone. So a made puzzle never changes an inning's score (scorecard.stet).
-
-In the browser's storage, if the page runs as Stet's experimental model says (app.stet):
-- A score is only recorded for a puzzle in which a command has just been given.
+In the browser's storage, if the page runs as Stet's experimental model says (app):
+- A score is only recorded for a puzzle in which a command has just been given, and a puzzle is only deleted after a yes.
 - The page writes there only to record a score, to keep or delete a made puzzle, or to switch the sound.
-- Deleting a puzzle waits for a yes. That it deletes just that puzzle, and that saving one loses no other, is only tested.
 
 ## What's only tested
-- What a mascot hides. grid.tests compares every pair of squares with a walk along their line.
-- Which commands are offered, and so can be previewed. rulebook.tests compares them, and each step of random commands, with a slow, plain version of the rules, for one to nine musicians anywhere on the field. It compares the steps in each inning too.
-- That each inning can be won at par, and by a search that tries every command, not in less. Every catch at par in inning 3 gives the tuba another guide.
-- Hints. After every first command in every inning, they lead to a catch unless that search finds none.
-- That the mouse, touch and keyboard controls call the proved functions, through session.stet and workshop.stet.
-- That the field stays still, and that a drag gives what was traced. stage.tests tries windows of each layout, scrolled by chance. controls.tests checks, in each inning, that no dot or diamond covers a face or a number.
-- The editor's other edits, and Undo after any edit but Follow nearest. change.tests compares random changes with a plain model of the rules.
-- That a search says that it's thinking, that a late hint is dropped, and that the par on show is looked up for the layout on show.
-- My puzzles, in one tab and in two, when a new puzzle joins it, and what opening a link does and doesn't save.
-- That tabs which save at the same moment lose nothing, and that puzzles from earlier versions still open. shelf.tests merges the writes of tabs that can't see each other's, and test/links_at_once.mjs races real ones.
-- That every catch does get scored, that scores.stet saves and reads back just what scoring gives, the medals, and that no two innings share a title.
-- All that the page draws and says, including a preview's chalk marks and its list of who is blocked.
-- That thinking always ends when a connection drops or comes back. Page tests have no real workers, so test/dropped_connection.mjs tries the built site.
-
-No test listens to the sound.
+Everything else is only tested, apart from the sound, which no test listens to.
+- What a mascot hides is compared, for every pair of squares, with a walk along their line (grid.tests).
+- The commands that are offered, and each step of random commands, are compared with a slow, plain version of the rules (rulebook.tests). The page offers every command of the shortest catches that are tried (solver.tests).
+- Each inning starts as it's drawn, has a title of its own, and can be won at par but not in less. Every catch at par in inning 3 gives the tuba another guide.
+- After every first command in every inning, hints lead to a catch if anything does.
+- The editor's other edits, and which are refused, are compared with a plain model of the rules (change.tests). Undo after them is tested too.
+- Page tests check that the mouse, touch and keyboard call the proved functions, and read back what the page draws and says. That includes previews, medals, thinking, late hints, and that the par on show is for the layout on show.
+- They check that the field stays still in windows of each shape, and that no dot or diamond covers a face or a number.
+- They check that every catch is scored and saved, that links and storage keep a puzzle's text, that deleting takes just one puzzle, and the other rules of My puzzles, links and addresses.
+- Puzzles from earlier versions still open, and tabs that save at the same moment lose no puzzle. shelf.tests models such tabs, and test/links_at_once.mjs races real ones.
+- Thinking always ends when a connection drops or comes back. Page tests have no real workers, so test/dropped_connection.mjs tries the built site.
 
 ## The code
-It's all in site/src.
+These commands check it. The tests need Chromium.
+
+    stet test           # runs the tests
+    stet test --scripts # runs those in test/ too, on the built site
+    stet prove          # proves the claims
+
+It's all in site/src, where a name such as `grid` is grid.stet, with any grid.tests and grid.css beside it. The code's `mark` is the player's ring. The code counts squares and musicians from 0, and the tests count squares from 1, as (column, row).
 
 | Part | Files |
 |-|-|
@@ -148,14 +152,23 @@ It's all in site/src.
 | What follows from them, as proofs | promises, one_outcome, par |
 | The puzzles | innings, puzzle, sketch, challenge, solver, hint, scorecard |
 | Made puzzles | layout, change, tool, design, draft, verdict, packing |
-| Working out what to show | forecast, commentary, aiming, pose, point, roster |
-| The page's state | play, session, parade, scores, keys, focus, music |
-| The state of made puzzles | workshop, editor_keys, umpire, shelf, usher, address |
-| The picture | stage, scenery, obstacles, formation, figure, arrow, ball, plan, controls, fanfare, worksite |
-| The rest of the page | app, masthead, scoreboard, dugout, caption, lineup, help, lobby, workbench, library, share |
+| Working out what to show | forecast, commentary, notice, aiming, pose, point, roster |
+| The state of a game | play, session, parade, scores, music |
+| The state of made puzzles | workshop, umpire, shelf, usher, address |
+| The keyboard | keys, editor_keys, common_keys, focus |
+| A game's screen | stage, ball, plan, controls, fanfare, caption, dugout, lineup |
+| The editor's screen | worksite, workbench |
+| What both screens draw | picture, scenery, mark, obstacles, formation, figure, arrow, strip, outline, standing |
+| The rest of the page | app, masthead, help, scoreboard, lobby, library, share, save_warning |
+| What the tests share | helpers.tests, screen.tests |
 
 To add an inning, sketch it in innings.stet with its answer. The tests check the answer and the par. A hint searches as many commands ahead as the par, so time it before you add a par above 4.
 
-The page uses Stet's look, icons, dialog, shortcuts, tooltips, tree_view, data_table, toasts for a save that fails and, in the editor, undo. It leaves out undo in a game, since a claim can't read the steps that it keeps; tree_view's movable, since it also reorders siblings and gives no reason for a move that it won't make; tabs, since the tools have no panels; toasts for its other messages, since they belong with the field and have to stay until they're read; and sortable, since a drag here is a move on a grid and not a change of order.
+Each made puzzle has its own key in local storage, and the old list is still read. The page leaves out `storage.records`, since that loads and saves a moment late, and an address has to find its puzzle as the page opens.
 
-Each made puzzle has its own key in local storage, and the one list that earlier versions kept is still read. `storage.records` was left out, since it loads and saves a moment late, and an address has to find its puzzle as the page opens.
+The page uses Stet's look, icons, dialog, shortcuts, tooltips, tree_view and data_table, with toasts for a save that fails, and undo in the editor. It leaves out these parts:
+- A game doesn't use undo, since a claim can't read the steps that it keeps.
+- The outline isn't movable, since tree_view would also reorder siblings, and gives no reason for a move that it won't make.
+- The tools aren't tabs, since they have no panels.
+- The other messages aren't toasts, since they belong with the field, and have to stay until they're read.
+- A drag doesn't use sortable, since it's a move on a grid and not a change of order.
